@@ -1,0 +1,25 @@
+// The tables. Every statement in the program is checked against them.
+import server/db
+import server/idempotency_sql
+
+pub type Migrations {}
+
+// At startup the server runs any of these that it hasn't run before. To change a table, add a step
+// at the end, and never edit one that has run.
+pub Migrations is db.Schema {
+  steps = [
+    // Another app has another id, so neither starts on the other's database.
+    db.app_id("cea661cfed54af24"),
+    idempotency_sql.create_table,
+    db.step(
+      "create_parade",
+      """
+        create table parade (
+          id bigserial primary key,
+          name text not null,
+          gap_m integer not null check (gap_m >= 0),
+          drum_distance_m integer not null check (drum_distance_m >= 0))
+        """,
+    ),
+  ]
+}

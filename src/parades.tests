@@ -1,0 +1,31 @@
+import keys
+import server/scenarios { anonymous }
+import ./scene { marshal, server_keys, with_server }
+
+with scenarios, Keys, keys.KeyChecks = server_keys()
+
+test "a marshal sets up a parade" {
+  with_server(() => {
+    body = `{"name":"Veedelszoch","gap_m":5}`
+    expect anonymous().post("/parades", body).status() == 401
+
+    added = marshal().post("/parades", body)
+    expect added.status() == 201
+    expect added.body == `{"id":1,"name":"Veedelszoch","gap_m":5,"drum_distance_m":30}`
+  })
+}
+
+test "a parade needs a name, and distances in whole meters" {
+  with_server(() => {
+    for body in [
+      `{"name":" ","gap_m":5}`,
+      `{"name":"a\u0000b","gap_m":5}`,
+      `{"name":"Zoch"}`,
+      `{"name":"Zoch","gap_m":-1}`,
+      `{"name":"Zoch","gap_m":2.5}`,
+      `{"name":"Zoch","gap_m":5,"drum_distance_m":1001}`,
+    ] {
+      expect marshal().post("/parades", body).status() == 400
+    }
+  })
+}

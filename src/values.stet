@@ -1,0 +1,8 @@
+// The values that callers send, with their ranges. The upper limits are far beyond any real parade.
+import unicode
+
+pub type Name = Text
+  where it.char_count() <= 100 and not unicode.trim(it).is_empty(), "must have 1 to 100 characters"
+
+// A stretch of empty street, in whole meters.
+pub type Distance = Int where 0 <= it <= 1_000
