@@ -1,0 +1,48 @@
+import ./model { Wish, ahead, behind, six_groups }
+
+test "with no promises, groups march by seniority" {
+  expect line_up([], []) == [] and line_up([3, 1, 2], []) == [3, 1, 2]
+}
+
+test "a block marches by its most senior group" {
+  expect line_up([1, 2, 3, 4], [behind(1, 4), behind(3, 1)]) == [4, 1, 3, 2]
+}
+
+test "a senior group waits for one that's promised a place ahead of it" {
+  expect line_up([1, 2, 3, 4], [ahead(3, 1)]) == [2, 3, 1, 4]
+}
+
+test "contradictions have no order" {
+  groups = [1, 2, 3, 4]
+  expect line_up(groups, [ahead(1, 2), ahead(2, 3), ahead(3, 1)]) is none
+  expect line_up(groups, [behind(2, 1), behind(3, 1)]) is none
+  expect line_up(groups, [behind(2, 1), behind(3, 2), behind(2, 3)]) is none
+  expect line_up(groups, [behind(2, 1), ahead(2, 1)]) is none
+  expect line_up(groups, [behind(2, 1), ahead(1, 3), ahead(3, 2)]) is none
+}
+
+// The rank of the most senior group that this one is tied to, counting itself.
+fn block_rank(group: GroupId, promised: [Promise]) -> Int {
+  var tied = Set.of([group])
+  for _ in six_groups {
+    for promise in promised {
+      pair = [promise.group_id, promise.other_id]
+      if promise.kind == :directly_behind and pair.any(id => tied.has(id)) { tied.extend(pair) }
+    }
+  }
+
+  six_groups.find_where(id => tied.has(id)) else panic("it's one of the six")
+}
+
+test "the order is the one of all valid orders that seniority prefers" (wishes: List<Wish>) {
+  var accepted = List<Promise>(), valid = model.all_orders(six_groups)
+  for wish in model.as_promises(wishes) {
+    wanted = accepted + [wish]
+    remaining = valid.filter(order => model.is_kept(order, wish))
+    ranks = Map.of(six_groups, group => (group, block_rank(group, wanted)))
+    best = remaining.min_by(order => order.map(group => ranks[group]))
+    expect line_up(six_groups, wanted) == best
+
+    if best is not none { (accepted, valid) = (wanted, remaining) }
+  }
+}
