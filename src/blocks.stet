@@ -37,9 +37,14 @@ pub fn Blocks.number_of(self, group: GroupId) -> Int {
   @numbers.get(group) else panic("a promise only names groups of its parade")
 }
 
+// The blocks of the promise's front group and of its rear one.
+pub fn Blocks.ends(self, promise: Promise) -> (Int, Int) {
+  (@number_of(promise.front()), @number_of(promise.rear()))
+}
+
 // Has an edge from each block to every other that a promise puts behind it.
 pub fn Blocks.precedence(self, promises: [Promise]) -> Graph {
-  edges = promises.map(promise => (@number_of(promise.front()), @number_of(promise.rear())))
+  edges = promises.map(promise => @ends(promise))
   Graph.from_edges(@members.size, edges.filter(((front, rear)) => front != rear))
     else panic("every number is a block's")
 }
