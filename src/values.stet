@@ -6,3 +6,6 @@ pub type Name = Text
 
 // A stretch of empty street, in whole meters.
 pub type Distance = Int where 0 <= it <= 1_000
+
+// The street that a group takes up, in whole meters.
+pub type Length = Int where 1 <= it <= 1_000
