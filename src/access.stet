@@ -1,8 +1,9 @@
 // Who is calling, and which rows they may reach. A statement takes each table from one of these
 // functions, so a handler can't forget a rule.
 
+import json { Json }
 import keys
-import sql
+import sql { Row }
 import server/auth
 import server/http { Staff }
 import server/row_ids
@@ -12,21 +13,43 @@ import server/tables
 
 // In order of rank, since the library knows a role by its number.
 pub type Role = leader | marshal
+pub Role is Json
+pub Role is Row
 
 pub type Marshal = Staff<Text>
 
+// A migration adds this account.
 const first_marshal_id: Str = "1"
 
-// The first marshal's token is a setting.
+data TokenOwner is Row { id: Int, role: Role }
+
+// The first marshal's token is a setting. Every other is stored, as its hash.
 pub fn sign_in(request: http.SignInRequest, marshal_token: keys.Key) -> auth.SignIn<Text> {
   proof = auth.verify_key("MARSHAL_TOKEN", request.bearer(), marshal_token) catch e {
     return auth.key_unavailable(e)
   }
 
-  auth.by_proof_lookup(proof, _ => :found(copy first_marshal_id, Int(Role.marshal)))
+  if proof is not none {
+    return auth.by_proof_lookup(proof, _ => :found(copy first_marshal_id, Int(Role.marshal)))
+  }
+
+  auth.by_hash(request.bearer(), hash => {
+    owner = Accounts.whole().find_by_token<TokenOwner>("token_hash", hash) else return :unknown
+    :found("{owner.id}", Int(owner.role))
+  })
 }
 
 // ## Tables
+
+pub type Accounts {}
+Accounts is tables.Shared { name = "account" }
+
+pub Accounts is row_ids.Table {
+  Key = Int
+  fn column() -> row_ids.Column { Accounts.whole().ids_in("id") }
+}
+
+pub fn editable_accounts(_: Marshal) -> sql.Writable<Accounts, sql.Everyone> { Accounts.rows() }
 
 pub type Parades {}
 Parades is tables.Shared { name = "parade" }

@@ -21,5 +21,16 @@ pub Migrations is db.Schema {
           drum_distance_m integer not null check (drum_distance_m >= 0))
         """,
     ),
+    db.step(
+      "create_account",
+      """
+        create table account (
+          id bigserial primary key,
+          name text not null,
+          role text not null check (role in ('leader', 'marshal')),
+          token_hash bytea unique);
+        insert into account (name, role) values ('Marshal', 'marshal')
+        """,
+    ),
   ]
 }

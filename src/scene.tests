@@ -1,5 +1,6 @@
 // Helpers for the tests that run the real server, beside an empty database and on a simulated
 // network and clock.
+import json
 import keys { FakeKeys }
 import server/db { Schema }
 import server/scenarios { TestClient, as_user }
@@ -21,3 +22,14 @@ pub fn with_token(name: Str, token: Str) -> TestClient {
 }
 
 pub fn marshal() -> TestClient { with_token("marshal", marshal_token) }
+
+pub data Leader { id: Int, client: TestClient }
+
+pub fn add_leader(name: Str) -> Leader {
+  body = json.object().put("name", name).put("role", "leader").finish()
+  id = marshal().post("/accounts", body).int_at("id")
+  Leader {
+    id,
+    client: with_token(name, marshal().post("/accounts/{id}/token", "").text_at("token")),
+  }
+}

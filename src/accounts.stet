@@ -1,0 +1,42 @@
+// A marshal adds the accounts of leaders and of other marshals, and hands out their tokens.
+import json { Json }
+import sql { Row }
+import server/auth
+import server/db { Page, Tx }
+import server/http { Created }
+import server/row
+import server/row_ids { Id }
+import server/verbs { Verbs }
+import ./access { Accounts, Marshal, Role }
+import ./values { Name, Paging }
+
+pub fn add_routes(edit router: http.Router<Text>) {
+  router.read("GET /accounts", list_accounts)
+  router.change("POST /accounts", add_account)
+
+  // A token is never stored, so a retry can't be sent the same one. It gets a new one.
+  router.change("POST /accounts/:id/token", replace_token, key: :ignored)
+}
+
+data NewAccount is Json { name: Name, role: Role }
+data Account is Json, Row { id: Id<Accounts>, name: Text, role: Role }
+
+fn list_accounts(marshal: Marshal, paging: Paging) -> Page<Account> {
+  db.page<Account>(access.editable_accounts(marshal), "id", paging.page())
+}
+
+fn add_account(marshal: Marshal, edit tx: Tx, new: NewAccount) -> Created<Account> {
+  Created(row.required(tx.execute_one<Account>("""
+    insert into {access.editable_accounts(marshal)} (name, role) values ({new.name}, {new.role})
+    returning id, name, role
+    """)))
+}
+
+// The account's last token stops working. `must_change` fails with 404 if no row matches.
+fn replace_token(marshal: Marshal, edit tx: Tx, id: Int) -> http.Response {
+  token = auth.new_token()
+  tx.must_change(
+    "update {access.editable_accounts(marshal)} set token_hash = {token.hash} where id = {id}"
+  )
+  http.json_with_token(201, "token", token)
+}

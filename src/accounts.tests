@@ -1,0 +1,26 @@
+import keys
+import server/scenarios
+import ./scene { add_leader, marshal, server_keys, with_server, with_token }
+
+with scenarios, Keys, keys.KeyChecks = server_keys()
+
+test "only a marshal manages accounts" {
+  with_server(() => {
+    ann = add_leader("ann")
+    expect marshal().get("/accounts").json_at("items.1") == `{"id":2,"name":"ann","role":"leader"}`
+    expect ann.client.get("/accounts").status() == 403
+    expect ann.client.post("/accounts", `{"name":"me","role":"marshal"}`).status() == 403
+    expect ann.client.post("/accounts/1/token", "").status() == 403
+  })
+}
+
+test "a new token ends the last one" {
+  with_server(() => {
+    expect marshal().post("/accounts", `{"name":"deputy","role":"marshal"}`).int_at("id") == 2
+    deputy = with_token("deputy", marshal().post("/accounts/2/token", "").text_at("token"))
+    expect deputy.get("/accounts").status() == 200
+    expect marshal().post("/accounts/2/token", "").status() == 201
+    expect deputy.get("/accounts").status() == 401
+    expect marshal().post("/accounts/3/token", "").status() == 404
+  })
+}
