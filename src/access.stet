@@ -5,7 +5,7 @@ import json { Json }
 import keys
 import sql { Row }
 import server/auth
-import server/http { Staff }
+import server/http { SignedIn, Staff }
 import server/row_ids
 import server/tables
 
@@ -16,6 +16,7 @@ pub type Role = leader | marshal
 pub Role is Json
 pub Role is Row
 
+pub type Member = SignedIn<Text>  // a leader or a marshal
 pub type Marshal = Staff<Text>
 
 // A migration adds this account.
@@ -40,6 +41,7 @@ pub fn sign_in(request: http.SignInRequest, marshal_token: keys.Key) -> auth.Sig
 }
 
 // ## Tables
+// It's one society, so its members may read everything but the accounts.
 
 pub type Accounts {}
 Accounts is tables.Shared { name = "account" }
@@ -59,4 +61,5 @@ pub Parades is row_ids.Table {
   fn column() -> row_ids.Column { Parades.whole().ids_in("id") }
 }
 
+pub fn parades() -> sql.Rows<Parades> { Parades.rows().read_only() }
 pub fn editable_parades(_: Marshal) -> sql.Writable<Parades, sql.Everyone> { Parades.rows() }

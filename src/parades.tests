@@ -1,6 +1,6 @@
 import keys
 import server/scenarios { anonymous }
-import ./scene { marshal, server_keys, with_server }
+import ./scene { add_leader, marshal, server_keys, with_server }
 
 with scenarios, Keys, keys.KeyChecks = server_keys()
 
@@ -27,5 +27,21 @@ test "a parade needs a name, and distances in whole meters" {
     ] {
       expect marshal().post("/parades", body).status() == 400
     }
+  })
+}
+
+test "a leader can read a parade, and only a marshal can change it" {
+  with_server(() => {
+    ann = add_leader("ann").client
+    _ = marshal().post("/parades", `{"name":"Zoch","gap_m":5,"drum_distance_m":40}`)
+    expect ann.post("/parades", `{"name":"Mine","gap_m":5}`).status() == 403
+    expect ann.patch("/parades/1", `{"gap_m":0}`).status() == 403
+    expect marshal().patch("/parades/1", `{"gap_m":-1}`).status() == 400
+    expect marshal().patch("/parades/1", `{"gap_m":8}`).status() == 200
+
+    changed = `{"id":1,"name":"Zoch","gap_m":8,"drum_distance_m":40}`
+    expect ann.get("/parades/1").body == changed
+    expect ann.get("/parades").json_at("items") == "[{changed}]"
+    expect ann.get("/parades/2").status() == 404 and anonymous().get("/parades").status() == 401
   })
 }
