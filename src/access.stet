@@ -63,3 +63,18 @@ pub Parades is row_ids.Table {
 
 pub fn parades() -> sql.Rows<Parades> { Parades.rows().read_only() }
 pub fn editable_parades(_: Marshal) -> sql.Writable<Parades, sql.Everyone> { Parades.rows() }
+
+pub type Groups {}
+
+Groups is tables.Shared {
+  name = "parade_group"
+  fixed = ["parade_id"]
+}
+
+pub Groups is row_ids.Table {
+  Key = Int
+  fn column() -> row_ids.Column { Groups.whole().ids_in("id") }
+}
+
+pub fn groups() -> sql.Rows<Groups> { Groups.rows().read_only() }
+pub fn editable_groups(_: Marshal) -> sql.Writable<Groups, sql.Everyone> { Groups.rows() }

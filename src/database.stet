@@ -1,5 +1,6 @@
 // The tables. Every statement in the program is checked against them.
 import server/db
+import server/db_rules
 import server/idempotency_sql
 
 pub type Migrations {}
@@ -31,6 +32,37 @@ pub Migrations is db.Schema {
           token_hash bytea unique);
         insert into account (name, role) values ('Marshal', 'marshal')
         """,
+    ),
+    db.step(
+      "create_group",
+      """
+        create table parade_group (
+          id bigserial primary key,
+          parade_id bigint not null references parade,
+          name text not null,
+          name_key text not null,
+          kind text not null check (kind in ('band', 'dancers', 'riders', 'float')),
+          length_m integer not null check (length_m > 0),
+          since_year integer not null,
+          leader_id bigint references account,
+          band_id bigint references parade_group on delete set null check (band_id <> id),
+          has_horses boolean,
+          has_drums boolean,
+          constraint entered_once unique (parade_id, name_key));
+        create unique index group_by_parade on parade_group (parade_id, id);
+        create index group_by_band on parade_group (band_id)
+        """,
+    ),
+    db_rules.always(
+      "own_band_is_a_band",
+      "parade_group",
+      """
+        band_id is null or exists (
+          select 1 from parade_group band
+          where band.id = parade_group.band_id
+            and band.parade_id = parade_group.parade_id and band.kind = 'band')
+        """,
+      message: "A group's own band has to be a band in the same parade.",
     ),
   ]
 }

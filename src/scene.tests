@@ -3,7 +3,7 @@
 import json
 import keys { FakeKeys }
 import server/db { Schema }
-import server/scenarios { TestClient, as_user }
+import server/scenarios { Reply, TestClient, as_user }
 import server/test_db
 import ./database
 import ./main
@@ -32,4 +32,25 @@ pub fn add_leader(name: Str) -> Leader {
     id,
     client: with_token(name, marshal().post("/accounts/{id}/token", "").text_at("token")),
   }
+}
+
+pub fn add_parade() -> Int {
+  marshal().post("/parades", `{"name":"Zoch","gap_m":5}`).int_at("id")
+}
+
+// A group's entry, to which a test can add more.
+pub fn entry(name: Str, kind: Str, length_m: Int = 10, since_year: Int = 2000) -> json.Writer {
+  json.object()
+    .put("name", name)
+    .put("kind", kind)
+    .put("length_m", length_m)
+    .put("since_year", since_year)
+}
+
+pub fn enter(parade_id: Int, take body: json.Writer) -> Reply {
+  marshal().post("/parades/{parade_id}/groups", body.finish())
+}
+
+pub fn entered(parade_id: Int, take body: json.Writer) -> Int {
+  enter(parade_id, body).int_at("id")
 }

@@ -1,0 +1,118 @@
+// A marshal enters the groups of a parade, and says who leads each and which band is its own.
+import error
+import format { Flat }
+import json { Json }
+import sql { Row }
+import unicode
+import server/db { Page, Tx }
+import server/http { Created }
+import server/row
+import server/row_ids { Id }
+import server/verbs { Verbs }
+import ./access { Groups, Marshal, Member, Parades }
+import ./parades
+import ./values { Length, Name, Paging }
+
+pub fn add_routes(edit router: http.Router<Text>) {
+  router.query("GET /parades/:id/groups", list_groups)
+  router.change("POST /parades/:id/groups", add_group)
+  router.query("GET /groups/:id", show_group)
+  router.change("PATCH /groups/:id", change_group)
+  router.change("DELETE /groups/:id", remove_group)
+}
+
+const max_groups_in_parade = 500
+
+pub type GroupKind = band | dancers | riders | float
+pub GroupKind is Json
+pub GroupKind is Row
+
+pub type Year = Int where 1 <= it <= 9999
+
+pub data Entry is Json, Row {
+  name: Name,
+  kind: GroupKind,
+  length_m: Length,
+  since_year: Year,  // The earlier it is, the more senior the group.
+  leader_id: Int? = none,
+  band_id: Int? = none,
+
+  // These go by the kind, unless they're given, as for a float that horses pull.
+  has_horses: Bool? = none,
+  has_drums: Bool? = none,
+}
+
+pub data Group is Json, Row { id: Id<Groups>, parade_id: Id<Parades>, entry: Flat<Entry> }
+
+pub fn find(edit tx: Tx, id: Id<Groups>) -> Group {
+  error.found(tx.find<Group>(access.groups(), id))
+}
+
+fn list_groups(_: Member, edit tx: Tx, id: Id<Parades>, paging: Paging) -> Page<Group> {
+  parade = parades.find(edit tx, id)
+  tx.page<Group>(access.groups().where("parade_id = {parade.id}"), "id", paging.page())
+}
+
+fn add_group(marshal: Marshal, edit tx: Tx, id: Id<Parades>, new: Entry) -> Created<Group> {
+  parade = parades.find(edit tx, id)
+  groups = access.editable_groups(marshal)
+  entered = row.required(tx.one<Int>("select count(*) from {groups} where parade_id = {parade.id}"))
+  if entered >= max_groups_in_parade {
+    fail error.conflict("A parade can have {max_groups_in_parade} groups.", code: "parade_full")
+  }
+
+  check_entry(marshal, edit tx, parade.id, none, new)
+  Created(row.required(tx.execute_one<Group>("""
+    insert into {groups} (
+      parade_id, name, name_key, kind, length_m, since_year, leader_id, band_id, has_horses, has_drums)
+    values (
+      {parade.id}, {new.name}, {unicode.name_key(new.name)}, {new.kind}, {new.length_m},
+      {new.since_year}, {new.leader_id}, {new.band_id}, {new.has_horses}, {new.has_drums})
+    returning *
+    """)))
+}
+
+fn show_group(_: Member, edit tx: Tx, id: Id<Groups>) -> Group { find(edit tx, id) }
+
+fn change_group(marshal: Marshal, edit tx: Tx, id: Id<Groups>, patch: http.Patch<Entry>) -> Group {
+  before = find(edit tx, id)
+  entry = patch.applied_to(before.entry.value)
+  check_entry(marshal, edit tx, before.parade_id, id, entry)
+
+  after = Group { ..before, entry: Flat(entry) }
+  groups = access.editable_groups(marshal)
+  tx.save(groups, before, after)
+  tx.must_change("update {groups} set name_key = {unicode.name_key(entry.name)} where id = {id}")
+  after
+}
+
+fn remove_group(marshal: Marshal, edit tx: Tx, id: Id<Groups>) {
+  tx.must_change("delete from {access.editable_groups(marshal)} where id = {id}")
+}
+
+// The database would refuse these too, but without saying what's wrong. `own_id` is none for a new
+// group.
+fn check_entry(
+  marshal: Marshal,
+  edit tx: Tx,
+  parade_id: Id<Parades>,
+  own_id: Id<Groups>?,
+  entry: Entry,
+) {
+  if entry.leader_id is some(leader_id) {
+    leader =
+      tx.one<Int>("select id from {access.editable_accounts(marshal)} where id = {leader_id}")
+    _ = error.check_field("leader_id", leader, "must be an account")
+  }
+
+  others = access.groups().where("parade_id = {parade_id} and id is distinct from {own_id}")
+  if entry.band_id is some(band_id) {
+    band = tx.one<Int>("select id from {others} where id = {band_id} and kind = 'band'")
+    _ = error.check_field("band_id", band, "must be another band in this parade")
+  }
+
+  if tx.one<Int>("select id from {others} where name_key = {unicode.name_key(entry.name)}")
+      is not none {
+    fail error.conflict("The parade already has a group of that name.", code: "name_taken")
+  }
+}

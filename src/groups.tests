@@ -1,0 +1,68 @@
+import keys
+import tasks
+import server/scenarios
+import ./scene { entered, add_leader, add_parade, enter, entry, marshal, server_keys, with_server }
+
+with scenarios, Keys, keys.KeyChecks = server_keys()
+
+test "a marshal enters, changes and removes a group, and a leader can only look" {
+  with_server(() => {
+    (ann, parade) = (add_leader("ann"), add_parade())
+    expect enter(parade, entry("Funken", "dancers", 12, 1823).put("leader_id", ann.id)).status()
+      == 201
+    expect ann.client.post("/parades/1/groups", entry("Mine", "band").finish()).status() == 403
+    expect ann.client.patch("/groups/1", `{"since_year":1}`).status() == 403
+    expect ann.client.delete("/groups/1").status() == 403
+
+    expect marshal().patch("/groups/1", `{"length_m":15}`).status() == 200
+    expect ann.client.get("/groups/1").body
+      == `{"id":1,"parade_id":1,"name":"Funken","kind":"dancers","length_m":15,"since_year":1823,"leader_id":2}`
+
+    expect marshal().delete("/groups/1").status() == 204
+    expect ann.client.get("/parades/1/groups").int_at("items.size") == 0
+    expect marshal().delete("/groups/1").status() == 404
+  })
+}
+
+test "a group is entered once in a parade, however its name is typed" {
+  with_server(() => {
+    (parade, next_year) = (add_parade(), add_parade())
+    names = ["Kölsche Jecke", "KÖLSCHE JECKE "]
+    expect tasks.map_index(2, at => enter(parade, entry(names[at], "float")).status()).sorted()
+      == [201, 409]
+    expect enter(next_year, entry(names[0], "float")).status() == 201
+
+    other = entered(parade, entry("Other", "float"))
+    expect marshal().patch("/groups/{other}", `{"name":"kölsche jecke"}`).text_at("code")
+      == "name_taken"
+    expect marshal().patch("/groups/{other}", `{"name":"Renamed"}`).status() == 200
+    expect enter(parade, entry("renamed", "float")).status() == 409
+    expect enter(parade, entry("Other", "float")).status() == 201
+  })
+}
+
+test "an entry has to make sense" {
+  with_server(() => {
+    parade = add_parade()
+    expect enter(parade, entry("Funken", "clowns")).status() == 400
+    expect enter(parade, entry("Funken", "dancers", length_m: 0)).status() == 400
+    expect enter(parade + 1, entry("Funken", "dancers")).status() == 404
+    expect enter(parade, entry("Funken", "dancers").put("leader_id", 99)).text_at("field")
+      == "leader_id"
+  })
+}
+
+test "a group's own band is another band in its parade" {
+  with_server(() => {
+    (parade, next_year) = (add_parade(), add_parade())
+    band = entered(parade, entry("Band", "band"))
+    dancers = entered(parade, entry("Funken", "dancers").put("band_id", band))
+    expect enter(parade, entry("Float", "float").put("band_id", dancers)).status() == 400
+    expect enter(next_year, entry("Float", "float").put("band_id", band)).status() == 400
+    expect marshal().patch("/groups/{band}", "\{\"band_id\":{band}\}").status() == 400
+    expect marshal().patch("/groups/{band}", `{"kind":"float"}`).status() == 409
+
+    expect marshal().delete("/groups/{band}").status() == 204
+    expect not marshal().get("/groups/{dancers}").contains("band_id")
+  })
+}
