@@ -5,7 +5,7 @@ import json { Json }
 import keys
 import sql { Row }
 import server/auth
-import server/http { SignedIn, Staff }
+import server/http { MaybeStaff, SignedIn, Staff }
 import server/row_ids
 import server/tables
 
@@ -16,7 +16,8 @@ pub type Role = leader | marshal
 pub Role is Json
 pub Role is Row
 
-pub type Member = SignedIn<Text>  // a leader or a marshal
+pub type Member = SignedIn<Text>             // a leader or a marshal
+pub type LeaderOrMarshal = MaybeStaff<Text>  // the same, and it says which
 pub type Marshal = Staff<Text>
 
 // A migration adds this account.
@@ -78,3 +79,29 @@ pub Groups is row_ids.Table {
 
 pub fn groups() -> sql.Rows<Groups> { Groups.rows().read_only() }
 pub fn editable_groups(_: Marshal) -> sql.Writable<Groups, sql.Everyone> { Groups.rows() }
+
+pub type Requests {}
+
+Requests is tables.Shared {
+  name = "request"
+  fixed = ["parade_id", "group_id", "kind", "other_id"]
+}
+
+pub Requests is row_ids.Table {
+  Key = Int
+  fn column() -> row_ids.Column { Requests.whole().ids_in("id") }
+}
+
+pub fn requests() -> sql.Rows<Requests> { Requests.rows().read_only() }
+
+// The requests that the caller may make or withdraw. A marshal can act for any group, and a leader
+// only for those that they lead now. Nothing can be decided through these rows.
+pub fn own_requests(user: LeaderOrMarshal) -> sql.Writable<Requests, sql.Everyone> {
+  undecided = Requests.rows().restrict_to("true", after_write: "status = 'pending'")
+  if user.staff is not none { return undecided }
+
+  account_id = user.caller.id.to_int() else panic("sign_in gives an account's id")
+  undecided.restrict_to(
+    "group_id in (select led.id from {groups()} led where led.leader_id = {account_id})"
+  )
+}

@@ -64,5 +64,33 @@ pub Migrations is db.Schema {
         """,
       message: "A group's own band has to be a band in the same parade.",
     ),
+    db.step(
+      "create_request",
+      """
+        create table request (
+          id bigserial primary key,
+          parade_id bigint not null,
+          group_id bigint not null,
+          kind text not null check (kind in ('ahead_of', 'directly_behind')),
+          other_id bigint not null check (other_id <> group_id),
+          status text not null default 'pending'
+            check (status in ('pending', 'accepted', 'refused', 'declined')),
+          foreign key (parade_id, group_id) references parade_group (parade_id, id) on delete cascade,
+          foreign key (parade_id, other_id) references parade_group (parade_id, id) on delete cascade,
+          constraint asked_once unique (group_id, kind, other_id));
+        create index request_by_parade on request (parade_id, id);
+        create index request_by_other on request (other_id)
+        """,
+    ),
+    db_rules.always(
+      "follows_own_band",
+      "request",
+      """
+        kind <> 'directly_behind' or exists (
+          select 1 from parade_group asker
+          where asker.id = request.group_id and asker.band_id = request.other_id)
+        """,
+      message: "The group has asked to march directly behind its band. Withdraw that first.",
+    ),
   ]
 }

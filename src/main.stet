@@ -13,11 +13,13 @@ import ./accounts
 import ./database
 import ./groups
 import ./parades
+import ./requests
 
 fn add_routes(edit router: http.Router<Text>) {
   accounts.add_routes(edit router)
   parades.add_routes(edit router)
   groups.add_routes(edit router)
+  requests.add_routes(edit router)
   router.health("/healthz", () => true)
 }
 

@@ -54,3 +54,8 @@ pub fn enter(parade_id: Int, take body: json.Writer) -> Reply {
 pub fn entered(parade_id: Int, take body: json.Writer) -> Int {
   enter(parade_id, body).int_at("id")
 }
+
+pub fn ask(client: TestClient, group_id: Int, kind: Str, other_id: Int) -> Reply {
+  body = json.object().put("kind", kind).put("other_id", other_id).finish()
+  client.post("/groups/{group_id}/requests", body)
+}

@@ -1,0 +1,95 @@
+// A leader asks for their group to march ahead of another, or directly behind its own band.
+import error
+import json { Json }
+import sql { Row }
+import server/db { Page, Tx }
+import server/http { Created }
+import server/row_ids { Id }
+import server/verbs { Verbs }
+import ./access { Groups, LeaderOrMarshal, Member, Parades, Requests }
+import ./groups
+import ./parades
+import ./promises { GroupId, RequestKind }
+import ./values { Paging }
+
+pub fn add_routes(edit router: http.Router<Text>) {
+  router.query("GET /parades/:id/requests", list_requests)
+  router.change("POST /groups/:id/requests", add_request)
+  router.query("GET /requests/:id", show_request)
+  router.change("DELETE /requests/:id", withdraw)
+}
+
+// A request is refused if it contradicts the accepted ones, and declined if a marshal just says no.
+pub type Status = pending | accepted | refused | declined
+pub Status is Json
+pub Status is Row
+
+pub data Request is Json, Row {
+  id: Id<Requests>,
+  parade_id: Id<Parades>,
+  group_id: GroupId,
+  kind: RequestKind,
+  other_id: GroupId,
+  status: Status,
+}
+
+pub fn find(edit tx: Tx, id: Id<Requests>) -> Request {
+  error.found(tx.find<Request>(access.requests(), id))
+}
+
+data Filter is http.Query { status: Status? = none, group_id: GroupId? = none }
+
+fn list_requests(
+  _: Member,
+  edit tx: Tx,
+  id: Id<Parades>,
+  filter: Filter,
+  paging: Paging,
+) -> Page<Request> {
+  parade = parades.find(edit tx, id)
+  var rows = access.requests().where("parade_id = {parade.id}")
+  if filter.status is some(status) { rows = rows.where("status = {status}") }
+  if filter.group_id is some(group_id) { rows = rows.where("group_id = {group_id}") }
+  tx.page<Request>(rows, "id", paging.page())
+}
+
+data NewRequest is Json { kind: RequestKind, other_id: GroupId }
+
+// The insert fails with 403 for a group that the caller doesn't lead.
+fn add_request(
+  user: LeaderOrMarshal,
+  edit tx: Tx,
+  id: Id<Groups>,
+  new: NewRequest,
+) -> Created<Request> {
+  group = groups.find(edit tx, id)
+  others = access.groups().where("parade_id = {group.parade_id} and id <> {id}")
+  other = tx.one<GroupId>("select id from {others} where id = {new.other_id}")
+  other_id = error.check_field("other_id", other, "must be another group in this parade")
+  if new.kind is :directly_behind and group.entry.value.band_id != other_id {
+    fail error.bad_request(
+      "A group can only ask to march directly behind its own band.",
+      code: "not_own_band",
+    )
+  }
+
+  Created(
+    tx.execute_one<Request>("""
+      insert into {access.own_requests(user)} (parade_id, group_id, kind, other_id)
+      values ({group.parade_id}, {id}, {new.kind}, {other_id})
+      on conflict (group_id, kind, other_id) do nothing returning *
+      """)
+      else fail error.conflict("The group has already asked for that.", code: "already_asked")
+  )
+}
+
+fn show_request(_: Member, edit tx: Tx, id: Id<Requests>) -> Request { find(edit tx, id) }
+
+// The promises that are left still agree with each other, so nothing has to be judged again.
+fn withdraw(user: LeaderOrMarshal, edit tx: Tx, id: Id<Requests>) {
+  request = find(edit tx, id)
+  own = access.own_requests(user)
+  if tx.execute_one<Int>("delete from {own} where id = {request.id} returning id") is none {
+    fail error.forbidden()
+  }
+}
