@@ -105,3 +105,5 @@ pub fn own_requests(user: LeaderOrMarshal) -> sql.Writable<Requests, sql.Everyon
     "group_id in (select led.id from {groups()} led where led.leader_id = {account_id})"
   )
 }
+
+pub fn decidable_requests(_: Marshal) -> sql.Writable<Requests, sql.Everyone> { Requests.rows() }

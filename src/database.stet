@@ -92,5 +92,12 @@ pub Migrations is db.Schema {
         """,
       message: "The group has asked to march directly behind its band. Withdraw that first.",
     ),
+    db.step(
+      "add_refusal",
+      """
+        alter table request add column refusal jsonb,
+          add constraint refusal_is_explained check ((status = 'refused') = (refusal is not null))
+        """,
+    ),
   ]
 }

@@ -48,6 +48,13 @@ pub fn find(edit tx: Tx, id: Id<Groups>) -> Group {
   error.found(tx.find<Group>(access.groups(), id))
 }
 
+// Of two groups from the same year, the one that was entered first is the more senior.
+pub fn by_seniority(edit tx: Tx, parade_id: Id<Parades>) -> List<Group> {
+  tx.all<Group>(
+    "select * from {access.groups()} where parade_id = {parade_id} order by since_year, id"
+  )
+}
+
 fn list_groups(_: Member, edit tx: Tx, id: Id<Parades>, paging: Paging) -> Page<Group> {
   parade = parades.find(edit tx, id)
   tx.page<Group>(access.groups().where("parade_id = {parade.id}"), "id", paging.page())

@@ -11,6 +11,7 @@ import server/http
 import ./access { Role }
 import ./accounts
 import ./database
+import ./decisions
 import ./groups
 import ./parades
 import ./requests
@@ -20,6 +21,7 @@ fn add_routes(edit router: http.Router<Text>) {
   parades.add_routes(edit router)
   groups.add_routes(edit router)
   requests.add_routes(edit router)
+  decisions.add_routes(edit router)
   router.health("/healthz", () => true)
 }
 

@@ -4,7 +4,11 @@ import sql { Row }
 
 pub type GroupId = Int
 
-pub type RequestKind = ahead_of | directly_behind
+pub table RequestKind | words: Str {
+  ahead_of            | "ahead of"
+  directly_behind     | "directly behind"
+}
+
 pub RequestKind is Json
 pub RequestKind is Row
 

@@ -9,7 +9,7 @@ import server/verbs { Verbs }
 import ./access { Groups, LeaderOrMarshal, Member, Parades, Requests }
 import ./groups
 import ./parades
-import ./promises { GroupId, RequestKind }
+import ./promises { GroupId, Promise, RequestKind }
 import ./values { Paging }
 
 pub fn add_routes(edit router: http.Router<Text>) {
@@ -24,6 +24,10 @@ pub type Status = pending | accepted | refused | declined
 pub Status is Json
 pub Status is Row
 
+// This records things as they stood then. The chain's requests may have been withdrawn since.
+pub data Refusal { reason: Text, conflicts_with: List<Promise> }
+pub Refusal is Json { is_saved = true }
+
 pub data Request is Json, Row {
   id: Id<Requests>,
   parade_id: Id<Parades>,
@@ -31,10 +35,24 @@ pub data Request is Json, Row {
   kind: RequestKind,
   other_id: GroupId,
   status: Status,
+  refusal: json.AsText<Refusal>?,
+}
+
+pub Request is row_ids.Searchable { skip refusal }
+
+pub fn Request.as_promise(self) -> Promise {
+  Promise { request_id: @id.value, group_id: @group_id, kind: @kind, other_id: @other_id }
 }
 
 pub fn find(edit tx: Tx, id: Id<Requests>) -> Request {
   error.found(tx.find<Request>(access.requests(), id))
+}
+
+pub fn accepted(edit tx: Tx, parade_id: Id<Parades>) -> List<Promise> {
+  tx.all<Promise>("""
+    select id as request_id, group_id, kind, other_id from {access.requests()}
+    where parade_id = {parade_id} and status = 'accepted' order by id
+    """)
 }
 
 data Filter is http.Query { status: Status? = none, group_id: GroupId? = none }

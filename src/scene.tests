@@ -59,3 +59,12 @@ pub fn ask(client: TestClient, group_id: Int, kind: Str, other_id: Int) -> Reply
   body = json.object().put("kind", kind).put("other_id", other_id).finish()
   client.post("/groups/{group_id}/requests", body)
 }
+
+// A marshal makes the request for the group. Returns its id.
+pub fn asked(group_id: Int, kind: Str, other_id: Int) -> Int {
+  ask(marshal(), group_id, kind, other_id).int_at("id")
+}
+
+pub fn decide(request_id: Int, decision: Str) -> Reply {
+  marshal().post("/requests/{request_id}/{decision}", "")
+}

@@ -1,0 +1,82 @@
+// A marshal accepts or declines the requests, one by one.
+import error
+import json { Json }
+import server/db { Tx }
+import server/http
+import server/row_ids { Id }
+import server/verbs { Verbs }
+import ./access { Marshal, Requests }
+import ./groups { Group }
+import ./promises { Promise }
+import ./requests { Refusal, Request, Status }
+import ./verdict
+
+pub fn add_routes(edit router: http.Router<Text>) {
+  // A full parade can have over 100,000 promises to go through. A repeat needs no key, since
+  // accepting a request twice changes nothing.
+  router.with(http.Options { cpu: 2s }, slow => {
+    slow.change("POST /requests/:id/accept", accept, key: :ignored)
+  })
+
+  router.change("POST /requests/:id/decline", decline)
+}
+
+// It has the fields that every error has, and the chain.
+data Contradiction is Json {
+  error: Text,
+  code: Text = "contradiction",
+  conflicts_with: List<Promise>,
+}
+
+// The transaction is serializable, so of two requests that contradict each other and are accepted
+// at once, one is run again and then sees the other. A refused or declined request is judged
+// afresh.
+fn accept(marshal: Marshal, edit tx: Tx, id: Id<Requests>) -> http.Response {
+  request = requests.find(edit tx, id)
+  if request.status is :accepted { return http.json(200, json.encode(request)) }
+
+  entered = groups.by_seniority(edit tx, request.parade_id)
+  promised = requests.accepted(edit tx, request.parade_id)
+  wish = request.as_promise()
+  match verdict.judge(entered.map(group => group.id.value), promised, wish) {
+    :fits(_) => http.json(200, json.encode(record(marshal, edit tx, request, :accepted)))
+    :conflicts_with(chain) => {
+      reason = explain(entered, wish, chain)
+      _ = record(marshal, edit tx, request, :refused, Refusal { reason, conflicts_with: chain })
+      http.json(409, json.encode(Contradiction { error: reason, conflicts_with: chain }))
+        .as_saved_refusal()
+    }
+  }
+}
+
+fn decline(marshal: Marshal, edit tx: Tx, id: Id<Requests>) -> Request {
+  request = requests.find(edit tx, id)
+  if request.status is :accepted {
+    fail error.conflict(
+      "That's already promised. To undo it, withdraw it.",
+      code: "already_accepted",
+    )
+  }
+
+  record(marshal, edit tx, request, :declined)
+}
+
+fn record(
+  marshal: Marshal,
+  edit tx: Tx,
+  request: Request,
+  status: Status,
+  refusal: Refusal? = none,
+) -> Request {
+  decided = Request { ..request, status, refusal: refusal.map(why => json.AsText(why)) }
+  tx.save(access.decidable_requests(marshal), request, decided)
+  decided
+}
+
+fn explain(entered: [Group], wish: Promise, chain: [Promise]) -> Text {
+  names = Map.of(entered, group => (group.id.value, copy group.entry.value.name))
+  links =
+    chain.map(link => "{names[link.group_id]} marches {link.kind.words} {names[link.other_id]}")
+  wanted = "{names[wish.group_id]} can't march {wish.kind.words} {names[wish.other_id]}"
+  "{wanted}, because {links.join(", and ")}."
+}

@@ -1,0 +1,102 @@
+import keys
+import tasks
+import server/scenarios { kill, start }
+import ./scene {
+  add_leader, add_parade, ask, asked, decide, entered, entry, marshal, server_keys, with_server,
+}
+
+with scenarios, Keys, keys.KeyChecks = server_keys()
+
+fn count_with(status: Str) -> Int {
+  marshal().get("/parades/1/requests?status={status}").int_at("items.size")
+}
+
+fn add_floats(count: Int) -> List<Int> {
+  parade = add_parade()
+  List.filled_by(count, at => entered(parade, entry("Float {at}", "float")))
+}
+
+test "only a marshal decides, and can't decline what's already promised" {
+  with_server(() => {
+    (ann, parade) = (add_leader("ann"), add_parade())
+    anns = entered(parade, entry("Funken", "dancers").put("leader_id", ann.id))
+    id = ask(ann.client, anns, "ahead_of", entered(parade, entry("Wagen", "float"))).int_at("id")
+    expect ann.client.post("/requests/{id}/accept", "").status() == 403
+    expect ann.client.post("/requests/{id}/decline", "").status() == 403
+
+    expect decide(id, "decline").text_at("status") == "declined"
+    expect decide(id, "accept").text_at("status") == "accepted"
+    expect decide(id, "accept").text_at("status") == "accepted"
+    expect decide(id, "decline").text_at("code") == "already_accepted"
+    expect count_with("accepted") == 1 and decide(id + 1, "accept").status() == 404
+  })
+}
+
+test "a contradiction is refused with its chain, until a link is withdrawn" {
+  with_server(() => {
+    parade = add_parade()
+    band = entered(parade, entry("Kapelle", "band"))
+    dancers = entered(parade, entry("Funken", "dancers").put("band_id", band))
+    riders = entered(parade, entry("Reiter", "riders"))
+    links = [asked(dancers, "directly_behind", band), asked(band, "ahead_of", riders)]
+    for link in links { expect decide(link, "accept").status() == 200 }
+
+    id = asked(riders, "ahead_of", dancers)
+    refused = decide(id, "accept")
+    expect refused.status() == 409 and refused.text_at("code") == "contradiction"
+    expect refused.text_at("error")
+      == "Reiter can't march ahead of Funken, because "
+        + "Funken marches directly behind Kapelle, and Kapelle marches ahead of Reiter."
+    expect refused.json_at("conflicts_with") == json.encode([
+      Promise { request_id: links[0], group_id: dancers, kind: :directly_behind, other_id: band },
+      Promise { request_id: links[1], group_id: band, kind: :ahead_of, other_id: riders },
+    ])
+
+    // Its leader can read why, even after a restart.
+    kill()
+    start([])
+    stored = marshal().get("/requests/{id}")
+    expect stored.text_at("status") == "refused"
+    expect stored.text_at("refusal.reason") == refused.text_at("error")
+    expect stored.json_at("refusal.conflicts_with") == refused.json_at("conflicts_with")
+
+    expect marshal().delete("/requests/{links[1]}").status() == 204
+    expect decide(id, "accept").status() == 200
+    expect not marshal().get("/requests/{id}").contains("refusal")
+  })
+}
+
+test "a request that isn't accepted stands in nobody's way" {
+  with_server(() => {
+    floats = add_floats(2)
+    (first, second) =
+      (asked(floats[0], "ahead_of", floats[1]), asked(floats[1], "ahead_of", floats[0]))
+    expect decide(second, "accept").status() == 200 and decide(first, "accept").status() == 409
+  })
+}
+
+test "when a circle of requests is accepted all at once, exactly one is refused" {
+  with_server(() => {
+    floats = add_floats(4)
+    ids = List.filled_by(4, at => asked(floats[at], "ahead_of", floats[(at + 1) % 4]))
+    statuses = tasks.map_index(4, at => decide(ids[at], "accept").status())
+    expect statuses.sorted() == [200, 200, 200, 409]
+    expect count_with("accepted") == 3 and count_with("refused") == 1
+  })
+}
+
+test "whatever fails, two opposite requests are never both accepted, and an answer stands" {
+  set_time_limit(5m)
+  with_server(() => {
+    floats = add_floats(2)
+    ids = [asked(floats[0], "ahead_of", floats[1]), asked(floats[1], "ahead_of", floats[0])]
+    replies = simulate(() => tasks.map_index(2, at => decide(ids[at], "accept")))
+
+    expect count_with("accepted") <= 1
+    for at, reply in replies {
+      status = marshal().get("/requests/{ids[at]}").text_at("status")
+      if reply.end is :status(200) { expect status == "accepted" }
+      if reply.end is :status(409) { expect status == "refused" and count_with("accepted") == 1 }
+    }
+  })
+}
