@@ -11,6 +11,7 @@ import server/row_ids { Id }
 import server/verbs { Verbs }
 import ./access { Groups, Marshal, Member, Parades }
 import ./parades
+import ./street { Marcher }
 import ./values { Length, Name, Paging }
 
 pub fn add_routes(edit router: http.Router<Text>) {
@@ -43,6 +44,16 @@ pub data Entry is Json, Row {
 }
 
 pub data Group is Json, Row { id: Id<Groups>, parade_id: Id<Parades>, entry: Flat<Entry> }
+
+pub fn Group.as_marcher(self) -> Marcher {
+  entry = @entry.value
+  Marcher {
+    id: @id.value,
+    length_m: entry.length_m,
+    has_horses: entry.has_horses else (entry.kind is :riders),
+    has_drums: entry.has_drums else (entry.kind is :band),
+  }
+}
 
 pub fn find(edit tx: Tx, id: Id<Groups>) -> Group {
   error.found(tx.find<Group>(access.groups(), id))

@@ -13,6 +13,7 @@ import ./accounts
 import ./database
 import ./decisions
 import ./groups
+import ./marching_order
 import ./parades
 import ./requests
 
@@ -22,6 +23,7 @@ fn add_routes(edit router: http.Router<Text>) {
   groups.add_routes(edit router)
   requests.add_routes(edit router)
   decisions.add_routes(edit router)
+  marching_order.add_routes(edit router)
   router.health("/healthz", () => true)
 }
 

@@ -118,6 +118,8 @@ fn Search.reaches(edit self, goal: Size, position: Size, open: BitSet) -> Answer
   guess = unsettled.min_by(block => (count_by_size[block.size], -block.start))
     else panic("some sizes make the sum")
   behind_guess = reached + guess.and_ahead.count_shared(still_open)
+
+  // allow(may-not-terminate): each call has at least one block fewer that's open.
   if_it_passes = @reaches(goal, behind_guess, without(still_open, guess.and_ahead))
   if if_it_passes is :yes { return :yes }
 
