@@ -1,0 +1,37 @@
+import server/access_test { Customer }
+import server/scenarios
+import server/test_db
+import ./scene {
+  add_leader, add_parade, ask, decide, entered, entry, marshal, server_keys, with_server,
+}
+
+with scenarios, Keys, keys.KeyChecks = server_keys()
+
+// Two leaders, each with a group and a request. The marshal has accepted the rival's.
+fn set_up_leader(name: Str) -> Customer {
+  (leader, rival, parade) = (add_leader(name), add_leader("{name}'s rival"), add_parade())
+  band = entered(parade, entry("{name}'s band", "band").put("leader_id", rival.id))
+  dancers = entered(parade, entry(name, "dancers").put("leader_id", leader.id).put("band_id", band))
+  _ = ask(leader.client, dancers, "directly_behind", band)
+  _ = decide(ask(rival.client, band, "ahead_of", dancers).int_at("id"), "accept")
+
+  Customer {
+    people: [leader.client],
+    staff: [marshal()],
+    never_changes: [
+      ([leader.client], "select id, name, role, token_hash::text from account"),
+      ([leader.client], "select * from parade"),
+      ([leader.client], "select * from parade_group"),
+      (
+        [leader.client],
+        "select * from request where (group_id <> {dancers} or status <> 'pending')",
+      ),
+    ],
+  }
+}
+
+// This finds each route by itself, including any that's added later. Members share what they read.
+test "on no route can a leader change anything but their own requests" {
+  set_time_limit(5m)
+  access_test.run(with_server, set_up_leader, [:shared("/*")], read_rows: test_db.rows)
+}
