@@ -1,0 +1,110 @@
+#!/usr/bin/env python3
+# Parades of 500 groups, which is the most allowed, in the shapes that cost the most.
+import os
+import random
+import subprocess
+import time
+
+from service import call, create, read, running
+
+SIZE = 500
+
+
+def full_parade(gap_m, length_m):
+    """Every group is a mounted band with the longest name, and the one before it is its own."""
+    parade = create("/parades", name="Rosenmontag", gap_m=gap_m, drum_distance_m=1000)
+    groups = []
+    for n in range(SIZE):
+        entry = dict(name=str(n).rjust(100, "ö"), kind="band", length_m=length_m, since_year=2000 - n)
+        band = groups[-1] if groups else None
+        groups.append(create(f"/parades/{parade}/groups", **entry, has_horses=True, band_id=band))
+    return parade, groups
+
+
+def accept_in_bulk(parade, kind, condition):
+    """Writes the accepted requests directly, since making each by itself would take too long."""
+    statement = f"""
+        insert into request (parade_id, group_id, kind, other_id, status)
+        select {parade}, asker.id, '{kind}', other.id, 'accepted'
+        from parade_group asker join parade_group other using (parade_id)
+        where parade_id = {parade} and {condition}"""
+    subprocess.run(["psql", "-q", os.environ["DATABASE_URL"], "-c", statement], check=True)
+
+
+def timed(label, method, path):
+    started = time.monotonic()
+    status, reply = call(method, path)
+    print(f"{label}: {status} in {time.monotonic() - started:.2f} s")
+    return status, reply
+
+
+def accept(label, group, kind, other):
+    request = create(f"/groups/{group}/requests", kind=kind, other_id=other)
+    return timed(label, "POST", f"/requests/{request}/accept")
+
+
+def order_of(label, parade):
+    status, order = timed(label, "GET", f"/parades/{parade}/order")
+    assert status == 200, order
+    assert not any("undecided_positions" in place for place in order["groups"])
+    return order
+
+
+def pairs_with_every_warning():
+    parade, groups = full_parade(gap_m=0, length_m=1)
+    one_more = dict(name="One more", kind="float", length_m=1, since_year=2000)
+    status, reply = call("POST", f"/parades/{parade}/groups", one_more)
+    assert (status, reply["code"]) == (409, "parade_full")
+
+    is_second = f"(asker.id - {groups[0]}) % 2 = 1"
+    accept_in_bulk(parade, "directly_behind", f"asker.band_id = other.id and {is_second}")
+    order = order_of("250 pairs", parade)
+    assert len(order["warnings"]) == SIZE * (SIZE - 1)
+    for at, place in enumerate(order["groups"]):
+        assert place["possible_positions"] == list(range(1 + at % 2, SIZE + 1, 2))
+
+
+def one_block():
+    parade, groups = full_parade(gap_m=1000, length_m=1000)
+    accept_in_bulk(parade, "directly_behind", "asker.band_id = other.id")
+    status, reply = accept("the longest chain", groups[-1], "ahead_of", groups[0])
+    assert status == 409 and len(reply["conflicts_with"]) == SIZE - 1
+
+    order = order_of("one block", parade)
+    assert order["blocks"] == [groups] and order["length_m"] == 999_000
+
+
+def a_promise_for_every_pair():
+    parade, groups = full_parade(gap_m=5, length_m=10)
+    accept_in_bulk(parade, "ahead_of", "asker.id < other.id")
+    assert accept("one more promise", groups[1], "directly_behind", groups[0])[0] == 200
+    status, reply = accept("one too many", groups[-1], "ahead_of", groups[0])
+    assert status == 409 and len(reply["conflicts_with"]) == 1
+
+    order = order_of("124,751 promises", parade)
+    assert [place["group_id"] for place in order["groups"]] == groups
+    assert all(place["possible_positions"] == [place["position"]] for place in order["groups"])
+    assert len(read(f"/parades/{parade}/requests?status=refused")["items"]) == 1
+    assert timed("a group drops out", "DELETE", f"/groups/{groups[0]}")[0] == 204
+
+
+def a_puzzle():
+    """Twenty long blocks, with lone groups that each wait for two of them, hide a clique problem."""
+    parade, groups = full_parade(gap_m=5, length_m=10)
+    length, lone = 22, groups[440:]
+    in_block = f"asker.id < {lone[0]} and (asker.id - {groups[0]}) % {length} <> 0"
+    accept_in_bulk(parade, "directly_behind", f"asker.band_id = other.id and {in_block}")
+    rng = random.Random(11)
+    pairs = [(groups[block * length], group) for group in lone for block in rng.sample(range(20), 2)]
+    accept_in_bulk(parade, "ahead_of", f"(asker.id, other.id) in ({str(pairs)[1:-1]})")
+
+    status, order = timed("a puzzle", "GET", f"/parades/{parade}/order")
+    assert status == 200 and any("undecided_positions" in place for place in order["groups"])
+    assert all(place["position"] in place["possible_positions"] for place in order["groups"])
+
+
+with running():
+    pairs_with_every_warning()
+    one_block()
+    a_promise_for_every_pair()
+    a_puzzle()
