@@ -1,3 +1,4 @@
+import json
 import server/access_test { Customer }
 import server/scenarios
 import server/test_db
@@ -14,6 +15,17 @@ fn set_up_leader(name: Str) -> Customer {
   dancers = entered(parade, entry(name, "dancers").put("leader_id", leader.id).put("band_id", band))
   _ = ask(leader.client, dancers, "directly_behind", band)
   _ = decide(ask(rival.client, band, "ahead_of", dancers).int_at("id"), "accept")
+
+  // The search can't make these up: a later page of each list, and a change to each kind.
+  spare = entered(add_parade(), entry("{name}'s spare", "band"))
+  for kind in ["dancers", "riders", "float"] {
+    _ = marshal().patch("/groups/{spare}", json.object().put("kind", kind).finish())
+  }
+
+  for list in ["/parades", "/parades/{parade}/groups", "/parades/{parade}/requests"] {
+    next = leader.client.get("{list}?limit=1").text_at("next")
+    expect leader.client.get("{list}?limit=1&after={next}").int_at("items.size") == 1
+  }
 
   Customer {
     people: [leader.client],
