@@ -20,3 +20,33 @@ SPEC.md leaves these open. Each has the answer that the program goes by.
 5. Horses never stand near another group's drums without a warning.
 6. A position is only called possible if the group could march there with every promise kept.
 7. Only a marshal decides a request, and no leader asks or withdraws for another's group.
+
+## Other rules
+**Groups**
+- A parade has up to 500 groups. Lengths are 1 to 1,000 meters, and distances 0 to 1,000.
+- A name is used once in a parade, whatever its case and the spaces around it.
+- An earlier `since_year` is more senior. In the same year, the group that was entered first is.
+- Riders have horses and bands have drums, and other kinds have neither, unless the entry says so.
+- A group's own band is another band in its parade, and can't change its kind while it's named so.
+- A group that drops out takes along its requests, and those of others that name it.
+
+**Requests**
+- "Ahead of" means anywhere ahead. Only accepted requests bind, so pending ones may contradict.
+- A group makes the same request once. To ask afresh, it withdraws the old one.
+- A group's own band can't be changed until its request to march behind it is withdrawn.
+- A refused or declined request can be accepted later, and is then judged again.
+- A refusal shows one chain, as it stood then. There may be others, which show once it's broken.
+
+**The order**
+- It's never frozen, so every change to the groups or the accepted requests shows at once.
+- An assembly point is where the group's front stands, in meters behind the head of the parade.
+- Horses and drums are measured by the street between their two groups, and exactly
+  `drum_distance_m` is near. A group's own drums don't count. A warning never changes the order.
+- Possible positions ignore seniority, and may have holes, since nobody can stand inside a block.
+- Finding them all is NP-hard, so the search has a limit. If it's reached, each position that wasn't
+  settled is in the group's `undecided_positions`. That has taken a parade built as a puzzle.
+
+**Accounts**
+- Every member may read every parade, group and request. Only marshals see the accounts.
+- An account is locked out by issuing a new token and not handing it over. MARSHAL_TOKEN always
+  signs in as the first account, and only ends when that setting is changed.
