@@ -16,7 +16,8 @@ fn set_up_leader(name: Str) -> Customer {
   _ = ask(leader.client, dancers, "directly_behind", band)
   _ = decide(ask(rival.client, band, "ahead_of", dancers).int_at("id"), "accept")
 
-  // The search can't make these up: a later page of each list, and a change to each kind.
+  // The search can't make these up: a change of band, a change to each kind, and later pages.
+  _ = marshal().patch("/groups/{dancers}", json.object().put("band_id", band).finish())
   spare = entered(add_parade(), entry("{name}'s spare", "band"))
   for kind in ["dancers", "riders", "float"] {
     _ = marshal().patch("/groups/{spare}", json.object().put("kind", kind).finish())
