@@ -49,6 +49,23 @@ pub spec fn has_each_once(order: [GroupId], groups: [GroupId]) -> Bool {
   order.size == groups.size and every group in groups { order.count_of(group) == 1 }
 }
 
+pub spec fn has_no_repeats(groups: [GroupId]) -> Bool { groups.all_distinct(id => id) }
+
+pub spec fn is_valid_order(order: [GroupId], groups: [GroupId], promises: [Promise]) -> Bool {
+  has_no_repeats(groups)
+    and has_no_repeats(order)
+    and (every group in groups { order.has(group) })
+    and (every group in order { groups.has(group) })
+    and honors_all(order, promises)
+}
+
+// An order of any length, where a List's has a limit.
+pub spec data AnyOrder { groups: List<GroupId> }
+
+pub spec fn can_all_be_kept(groups: [GroupId], promises: [Promise]) -> Bool {
+  any order: AnyOrder { is_valid_order(order.groups, groups, promises) }
+}
+
 // Checks that the order has each of the groups once, and keeps every promise.
 pub fn is_marching_order(order: [GroupId], groups: [GroupId], promises: [Promise]) -> Bool {
   claim result == (has_each_once(order, groups) and honors_all(order, promises))
