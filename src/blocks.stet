@@ -1,8 +1,8 @@
 // Joins the groups that can't be separated. A block is a group that follows no band, then the group
 // that's directly behind it, then the one that's directly behind that, and so on.
-import graph { Graph }
+import bitset { BitSet }
 import ./promises {
-  AnyOrder, GroupId, Promise, can_all_be_kept, has_no_repeats, honors, is_valid_order,
+  AnyOrder, GroupId, Promise, can_all_be_kept, has_no_repeats, honors, is_valid_order, place,
 }
 
 part proofs/blocks
@@ -158,9 +158,30 @@ pub fn Blocks.ends(self, promise: Promise) -> (Int, Int) {
   (@number_of(promise.front()), @number_of(promise.rear()))
 }
 
-// Has an edge from each block to every other that a promise puts behind it.
-pub fn Blocks.precedence(self, promises: [Promise]) -> Graph {
-  edges = promises.map(promise => @ends(promise))
-  Graph.from_edges(@members.size, edges.filter(((front, rear)) => front != rear))
-    else panic("every number is a block's")
+// For each block, the others that a promise puts ahead of it.
+pub fn Blocks.waits_for(self, promises: [Promise]) -> List<BitSet> {
+  claim @is_waiting_list(result, promises)
+
+  var waits_for = List.filled_by(@members.size, _ => BitSet.new())
+  for at, promise in promises {
+    invariant @is_waiting_list(waits_for, promises[..at])
+
+    (front, rear) = @ends(promise)
+    if front != rear { waits_for[rear].add(front) }
+  }
+
+  waits_for
+}
+
+pub spec fn Blocks.number(self, group: GroupId) -> Int { @numbers.get(group) else -1 }
+
+pub spec fn Blocks.is_waiting_list(self, waits_for: [BitSet], promises: [Promise]) -> Bool {
+  waits_for.size == @members.size and every rear in 0..waits_for.size {
+    every front: Int {
+      waits_for[rear].has(front)
+        == (front != rear and any promise in promises {
+          @number(promise.front()) == front and @number(promise.rear()) == rear
+        })
+    }
+  }
 }

@@ -1,5 +1,5 @@
 // Recognizes a chain of promises that no marching order can keep, however many other groups it has.
-import ./promises { GroupId, Promise, honors, honors_all }
+import ./promises { GroupId, Promise, honors, honors_all, place }
 
 pub spec fn cannot_all_be_kept(chain: [Promise]) -> Bool {
   every order: List<GroupId> { not honors_all(order, chain) }
@@ -33,10 +33,6 @@ fn is_circle(chain: [Promise], start: Size, turn: Size) -> Bool {
   (one, other) = (chain[start].front(), chain[turn].front())
   forces_ahead(one, other, chain[start..turn])
     and forces_ahead(other, one, chain[turn..] + chain[..start])
-}
-
-spec fn place(order: [GroupId], group: GroupId) -> Int {
-  order.find_where(id => id == group) else -1
 }
 
 spec fn is_ahead_whenever_kept(first: GroupId, last: GroupId, path: [Promise]) -> Bool {

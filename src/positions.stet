@@ -57,7 +57,7 @@ type Block {
 // The blocks are in marching order, so each comes after all that have to be ahead of it.
 fn relate_blocks(order: [GroupId], promises: [Promise]) -> List<Block> {
   joined = blocks.join(order, promises) else panic("the order keeps the promises")
-  precedence = joined.precedence(promises)
+  waits_for = joined.waits_for(promises)
 
   var related = List<Block>(), start = 0
   for members in joined.members {
@@ -66,16 +66,16 @@ fn relate_blocks(order: [GroupId], promises: [Promise]) -> List<Block> {
     start += members.size
   }
 
-  for front in 0..related.size {
-    ahead = copy related[front].and_ahead
-    for rear in precedence.successors(front) { related[rear].and_ahead.add_all(ahead) }
+  for rear in 0..related.size {
+    for front in waits_for[rear].iter() {
+      ahead = copy related[front].and_ahead
+      related[rear].and_ahead.add_all(ahead)
+    }
   }
 
-  for front in reverse 0..related.size {
-    for rear in precedence.successors(front) {
-      behind = copy related[rear].and_behind
-      related[front].and_behind.add_all(behind)
-    }
+  for rear in reverse 0..related.size {
+    behind = copy related[rear].and_behind
+    for front in waits_for[rear].iter() { related[front].and_behind.add_all(behind) }
   }
 
   related

@@ -41,12 +41,19 @@ pub spec fn honors(order: [GroupId], promise: Promise) -> Bool {
   }
 }
 
+// A group's index in the order, or -1 if it isn't there.
+pub spec fn place(order: [GroupId], group: GroupId) -> Int {
+  order.find_where(id => id == group) else -1
+}
+
 pub spec fn honors_all(order: [GroupId], promises: [Promise]) -> Bool {
   every promise in promises { honors(order, promise) }
 }
 
 pub spec fn has_each_once(order: [GroupId], groups: [GroupId]) -> Bool {
-  order.size == groups.size and every group in groups { order.count_of(group) == 1 }
+  order.size == groups.size
+    and (every group in groups { order.count_of(group) == 1 })
+    and every group in order { groups.count_of(group) == 1 }
 }
 
 pub spec fn has_no_repeats(groups: [GroupId]) -> Bool { groups.all_distinct(id => id) }
@@ -69,9 +76,11 @@ pub spec fn can_all_be_kept(groups: [GroupId], promises: [Promise]) -> Bool {
 // Checks that the order has each of the groups once, and keeps every promise.
 pub fn is_marching_order(order: [GroupId], groups: [GroupId], promises: [Promise]) -> Bool {
   claim result == (has_each_once(order, groups) and honors_all(order, promises))
+  claim result == is_valid_order(order, groups, promises) by { each_once_means(order, groups) }
 
   order.size == groups.size
     and groups.all(group => order.count(id => id == group) == 1)
+    and order.all(group => groups.count(id => id == group) == 1)
     and promises.all(promise => keeps(order, promise))
 }
 
@@ -81,4 +90,28 @@ fn keeps(order: [GroupId], promise: Promise) -> Bool {
   front = order.find(promise.front()) else return false
   rear = order.find(promise.rear()) else return false
   if promise.is_direct() { rear - front == 1 } else { front < rear }
+}
+
+proof fn each_once_means(order: [GroupId], groups: [GroupId]) {
+  claim has_each_once(order, groups) == is_valid_order(order, groups, [])
+
+  no_repeats_means(order)
+  no_repeats_means(groups)
+  if is_valid_order(order, groups, []) {
+    pigeonhole(order, id => id, groups)
+    pigeonhole(groups, id => id, order)
+  }
+}
+
+proof fn no_repeats_means(groups: [GroupId]) {
+  claim has_no_repeats(groups) == every group in groups { groups.count_of(group) == 1 }
+
+  prove every at, group in groups {
+    (groups.count_of(group) == 1)
+      == (not groups[..at].has(group) and not groups[at + 1..].has(group))
+  } by {
+    prove groups[..at] + [group] + groups[at + 1..] == groups
+    count_of_concat(groups[..at] + [group], groups[at + 1..], group)
+    count_of_concat(groups[..at], [group], group)
+  }
 }

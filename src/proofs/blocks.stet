@@ -90,3 +90,17 @@ proof fn no_group_is_left_over(members: [List<GroupId>], groups: [GroupId], prom
     }
   }
 }
+
+// A block stands in one piece in every valid order.
+pub proof fn stands_together(
+  block: [GroupId],
+  order: [GroupId],
+  groups: [GroupId],
+  promises: [Promise],
+) {
+  require is_block(block, promises), is_valid_order(order, groups, promises)
+  claim every at, group in block { place(order, group) == place(order, block[0]) + at }
+
+  prove every at in 1..block.size { place(order, block[at]) == place(order, block[at - 1]) + 1 }
+  prove every at in 0..block.size { place(order, block[at]) == place(order, block[0]) + at }
+}
