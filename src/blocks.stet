@@ -20,11 +20,11 @@ pub spec fn is_block(block: [GroupId], promises: [Promise]) -> Bool {
     }
 }
 
-pub spec fn is_chain(block: [GroupId], promises: [Promise]) -> Bool {
+spec fn is_chain(block: [GroupId], promises: [Promise]) -> Bool {
   every at in 1..block.size { is_tied(block[at - 1], block[at], promises) }
 }
 
-spec fn is_tied(band: GroupId, follower: GroupId, promises: [Promise]) -> Bool {
+pub spec fn is_tied(band: GroupId, follower: GroupId, promises: [Promise]) -> Bool {
   any promise in promises {
     promise.kind is :directly_behind and promise.group_id == follower and promise.other_id == band
   }

@@ -150,3 +150,11 @@ pub proof fn some_block_is_free(
     }
   }
 }
+
+pub proof fn splits_around(pieces: [List<GroupId>], at: Int) {
+  require 0 <= at < pieces.size
+  claim pieces.flat_map(block => block)
+    == pieces[..at].flat_map(block => block)
+      + pieces[at]
+      + pieces[at + 1..].flat_map(block => block)
+}

@@ -1,15 +1,16 @@
 import ./model { Wish, ahead, behind, six_groups }
 
 test "with no promises, groups march by seniority" {
-  expect line_up([], []) == [] and line_up([3, 1, 2], []) == [3, 1, 2]
+  expect line_up([], [])?.order == [] and line_up([3, 1, 2], [])?.order == [3, 1, 2]
 }
 
 test "a block marches by its most senior group" {
-  expect line_up([1, 2, 3, 4], [behind(1, 4), behind(3, 1)]) == [4, 1, 3, 2]
+  expect line_up([1, 2, 3, 4], [behind(1, 4), behind(3, 1)])?.order == [4, 1, 3, 2]
+  expect line_up([1, 2, 3, 4], [behind(1, 4), behind(3, 1)])?.blocks == [[4, 1, 3], [2]]
 }
 
 test "a senior group waits for one that's promised a place ahead of it" {
-  expect line_up([1, 2, 3, 4], [ahead(3, 1)]) == [2, 3, 1, 4]
+  expect line_up([1, 2, 3, 4], [ahead(3, 1)])?.order == [2, 3, 1, 4]
 }
 
 test "contradictions have no order" {
@@ -41,7 +42,7 @@ test "the order is the one of all valid orders that seniority prefers" (wishes: 
     remaining = valid.filter(order => model.is_kept(order, wish))
     ranks = Map.of(six_groups, group => (group, block_rank(group, wanted)))
     best = remaining.min_by(order => order.map(group => ranks[group]))
-    expect line_up(six_groups, wanted) == best
+    expect line_up(six_groups, wanted)?.order == best
 
     if best is not none { (accepted, valid) = (wanted, remaining) }
   }

@@ -6,9 +6,8 @@ import server/http
 import server/row_ids { Id }
 import server/verbs { Verbs }
 import ./access { Member, Parades }
-import ./blocks
 import ./groups { Group }
-import ./lineup
+import ./lineup { are_blocks_of, follows_seniority, spares_bystanders }
 import ./parades { Parade }
 import ./positions
 import ./promises { GroupId, Promise, has_each_once, honors_all }
@@ -51,6 +50,13 @@ fn draw_up(parade: Parade, by_seniority: [Group], promised: [Promise]) -> Marchi
     by_seniority.map(group => group.id.value),
   )
   claim honors_all(result.groups.map(place => place.group_id), promised)
+  claim are_blocks_of(result.blocks, result.groups.map(place => place.group_id), promised)
+  claim follows_seniority(result.blocks, by_seniority.map(group => group.id.value), promised)
+  claim spares_bystanders(
+    result.groups.map(place => place.group_id),
+    by_seniority.map(group => group.id.value),
+    promised,
+  )
   claim every at, place in result.groups {
     place.position == at + 1
       and place.assembly_point_m
@@ -63,12 +69,12 @@ fn draw_up(parade: Parade, by_seniority: [Group], promised: [Promise]) -> Marchi
     }
   }
 
-  order = lineup.line_up(by_seniority.map(group => group.id.value), promised)
+  lined = lineup.line_up(by_seniority.map(group => group.id.value), promised)
     else panic("each promise was judged against the others")
+  order = lined.order
   in_order = order.map(id => copy group_with(by_seniority, id))
   spots = street.assemble(in_order.map(group => group.as_marcher()), parade.gap_m)
   options = positions.of_each(order, promised)
-  joined = blocks.join(order, promised) else panic("the order keeps the promises")
 
   places = List.filled_by(order.size, at => Place {
     position: at + 1,
@@ -86,7 +92,7 @@ fn draw_up(parade: Parade, by_seniority: [Group], promised: [Promise]) -> Marchi
 
   MarchingOrder {
     groups: places,
-    blocks: joined.members,
+    blocks: lined.blocks,
     length_m: spots.last()?.rear_m else 0,
     warnings: street.warnings(spots, parade.drum_distance_m),
   }

@@ -19,7 +19,7 @@ pub fn judge(groups: [GroupId], accepted: [Promise], wish: Promise) -> Verdict {
     cannot_all_be_kept(chain + [wish]) and every link in chain { accepted.has(link) }
   }
 
-  if lineup.line_up(groups, accepted + [wish]) is some(order) { return :fits(order) }
+  if lineup.line_up(groups, accepted + [wish]) is some(lined) { return :fits(lined.order) }
 
   chain = find_chain(groups, accepted, wish)
   if not is_contradiction(chain + [wish]) or not chain.all(link => accepted.has(link)) {
