@@ -6,13 +6,15 @@ import server/http
 import server/row_ids { Id }
 import server/verbs { Verbs }
 import ./access { Member, Parades }
-import ./groups { Group }
+import ./groups { Entry, Group }
 import ./lineup { are_blocks_of, follows_seniority, spares_bystanders }
 import ./parades { Parade }
 import ./positions
 import ./promises { GroupId, Promise, has_each_once, honors_all }
 import ./requests
-import ./street { Warning }
+import ./street { Spot, Warning }
+
+part proofs/marching_order
 
 pub fn add_routes(edit router: http.Router<Text>) {
   router.with(http.Options { cpu: 2s }, slow => slow.read("GET /parades/:id/order", show_order))
@@ -64,10 +66,15 @@ fn draw_up(parade: Parade, by_seniority: [Group], promised: [Promise]) -> Marchi
   }
 
   claim every place in result.groups {
-    any group in by_seniority {
-      group.id.value == place.group_id and group.entry.value.length_m == place.length_m
-    }
+    any group in by_seniority { is_place_of(place, group) }
   }
+
+  // The parade is as long as its groups and the gaps between them.
+  claim result.length_m
+    == result.groups.sum(place => place.length_m) + max(result.groups.size - 1, 0) * parade.gap_m
+
+  // Horses never stand near another group's drums without a warning, and there's no false alarm.
+  claim warns_exactly(result.warnings, result.groups, by_seniority, parade.drum_distance_m)
 
   lined = lineup.line_up(by_seniority.map(group => group.id.value), promised)
     else panic("each promise was judged against the others")
@@ -90,14 +97,85 @@ fn draw_up(parade: Parade, by_seniority: [Group], promised: [Promise]) -> Marchi
     },
   })
 
+  warnings = street.warnings(spots, parade.drum_distance_m)
+  prove every at in 0..order.size {
+    by_seniority.has(in_order[at]) and in_order[at].id.value == order[at]
+  }
+
+  prove by_seniority.all_distinct(group => group.id.value)
+  prove every at, place in places { stands_on(place, spots[at], by_seniority) }
+  proof warnings_carry_over(warnings, spots, places, by_seniority, parade.drum_distance_m)
+
   MarchingOrder {
     groups: places,
     blocks: lined.blocks,
     length_m: spots.last()?.rear_m else 0,
-    warnings: street.warnings(spots, parade.drum_distance_m),
+    warnings,
   }
 }
 
 fn group_with(entered: [Group], id: GroupId) -> read Group {
   entered.first_where(group => group.id.value == id) else panic("the order only has these groups")
+}
+
+// ## The terms of those claims
+// They go by the entries and by the reply's own numbers, and share nothing with the code.
+
+spec fn is_place_of(place: Place, group: Group) -> Bool {
+  place.group_id == group.id.value
+    and place.name == group.entry.value.name
+    and place.length_m == group.entry.value.length_m
+}
+
+spec fn brings_horses(entry: Entry) -> Bool {
+  entry.has_horses == true or (entry.kind is :riders and entry.has_horses != false)
+}
+
+spec fn brings_drums(entry: Entry) -> Bool {
+  entry.has_drums == true or (entry.kind is :band and entry.has_drums != false)
+}
+
+spec fn meters_between(a: Place, b: Place) -> Int {
+  (front, rear) = if a.position < b.position { (a, b) } else { (b, a) }
+  rear.assembly_point_m - (front.assembly_point_m + front.length_m)
+}
+
+spec fn needs_warning(horses: Place, drums: Place, entered: [Group], limit_m: Int) -> Bool {
+  horses.group_id != drums.group_id
+    and meters_between(horses, drums) <= limit_m
+    and (any group in entered {
+      group.id.value == horses.group_id and brings_horses(group.entry.value)
+    })
+    and (any group in entered {
+      group.id.value == drums.group_id and brings_drums(group.entry.value)
+    })
+}
+
+spec fn is_about(warning: Warning, horses: Place, drums: Place) -> Bool {
+  warning.horses_id == horses.group_id
+    and warning.drums_id == drums.group_id
+    and warning.distance_m == meters_between(horses, drums)
+}
+
+spec fn warns_exactly(
+  warnings: [Warning],
+  places: [Place],
+  entered: [Group],
+  limit_m: Int,
+) -> Bool {
+  none_is_missing = every horses in places {
+    every drums in places {
+      if needs_warning(horses, drums, entered, limit_m) {
+        any warning in warnings { is_about(warning, horses, drums) }
+      }
+    }
+  }
+
+  none_is_missing and every warning in warnings {
+    any horses in places {
+      any drums in places {
+        needs_warning(horses, drums, entered, limit_m) and is_about(warning, horses, drums)
+      }
+    }
+  }
 }

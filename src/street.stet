@@ -53,23 +53,30 @@ spec fn is_about(warning: Warning, horses: Spot, drums: Spot) -> Bool {
     and warning.distance_m == meters_between(horses, drums)
 }
 
-// A group's own drums don't count, since no order could move its horses away from them.
-pub fn warnings(spots: [Spot], limit_m: Distance) -> List<Warning> {
-  claim every horses in spots {
+pub spec fn misses_no_pair(found: [Warning], spots: [Spot], limit_m: Int) -> Bool {
+  every horses in spots {
     every drums in spots {
       if is_too_near(horses, drums, limit_m) {
-        any warning in result { is_about(warning, horses, drums) }
+        any warning in found { is_about(warning, horses, drums) }
       }
     }
   }
+}
 
-  claim every warning in result {
+pub spec fn has_no_false_alarm(found: [Warning], spots: [Spot], limit_m: Int) -> Bool {
+  every warning in found {
     any horses in spots {
       any drums in spots {
         is_too_near(horses, drums, limit_m) and is_about(warning, horses, drums)
       }
     }
   }
+}
+
+// A group's own drums don't count, since no order could move its horses away from them.
+pub fn warnings(spots: [Spot], limit_m: Distance) -> List<Warning> {
+  claim misses_no_pair(result, spots, limit_m)
+  claim has_no_false_alarm(result, spots, limit_m)
 
   var found = List<Warning>()
   for horses in spots {
