@@ -158,3 +158,50 @@ pub proof fn splits_around(pieces: [List<GroupId>], at: Int) {
       + pieces[at]
       + pieces[at + 1..].flat_map(block => block)
 }
+
+// The order without some of its groups.
+pub spec fn others(order: [GroupId], gone: [GroupId]) -> [GroupId] {
+  order.filter(group => not gone.has(group))
+}
+
+// When some groups leave an order, it still keeps the promises among the others.
+pub proof fn leaving_keeps(order: [GroupId], gone: [GroupId], promises: [Promise]) {
+  require has_no_repeats(order)
+  claim has_no_repeats(others(order, gone))
+  claim every promise in promises {
+    if honors(order, promise)
+        and not gone.has(promise.group_id)
+        and not gone.has(promise.other_id) {
+      honors(others(order, gone), promise)
+    }
+  } by {
+    spec front = place(order, promise.front())
+    spec rear = place(order, promise.rear())
+    moves_up(order, gone, front)
+    moves_up(order, gone, rear)
+    moves_up(order[..rear], gone, front)
+  }
+}
+
+proof fn moves_up(order: [GroupId], gone: [GroupId], at: Int) {
+  require has_no_repeats(order), 0 <= at < order.size, not gone.has(order[at])
+  claim others(order, gone)
+    == others(order[..at], gone) + [order[at]] + others(order[at + 1..], gone)
+  claim place(others(order, gone), order[at]) == others(order[..at], gone).size
+}
+
+// The groups that a head lacks can follow it as they stand in any valid order.
+pub proof fn head_can_be_finished(
+  head: [GroupId],
+  order: [GroupId],
+  groups: [GroupId],
+  promises: [Promise],
+) {
+  require is_valid_head(head, groups, promises), is_valid_order(order, groups, promises)
+  claim is_valid_order(head + others(order, head), groups, promises)
+
+  leaving_keeps(order, head, promises)
+  prove every promise in promises { honors(head + others(order, head), promise) } by {
+    joining_keeps(head, others(order, head), promise)
+  }
+}

@@ -13,6 +13,7 @@ import ./positions
 import ./promises { GroupId, Promise, has_each_once, honors_all }
 import ./requests
 import ./street { Spot, Warning }
+import ./trial { can_march_at }
 
 part proofs/marching_order
 
@@ -76,12 +77,21 @@ fn draw_up(parade: Parade, by_seniority: [Group], promised: [Promise]) -> Marchi
   // Horses never stand near another group's drums without a warning, and there's no false alarm.
   claim warns_exactly(result.warnings, result.groups, by_seniority, parade.drum_distance_m)
 
+  // A group's possible positions have its own, and only ones where it could march.
+  claim every place in result.groups { place.possible_positions.has(place.position) }
+  claim every place in result.groups {
+    every position in place.possible_positions {
+      can_march_at(place.group_id, position, by_seniority.map(group => group.id.value), promised)
+    }
+  }
+
   lined = lineup.line_up(by_seniority.map(group => group.id.value), promised)
     else panic("each promise was judged against the others")
   order = lined.order
   in_order = order.map(id => copy group_with(by_seniority, id))
   spots = street.assemble(in_order.map(group => group.as_marcher()), parade.gap_m)
   options = positions.of_each(order, promised)
+  proof trial.listing_is_ignored(order, by_seniority.map(group => group.id.value), promised)
 
   places = List.filled_by(order.size, at => Place {
     position: at + 1,

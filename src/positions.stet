@@ -3,9 +3,11 @@
 //
 // Some blocks have to be ahead of a given block, some have to be behind it, and the rest are open.
 // So it can have a position if just the right number of the open groups can go ahead of it.
+// A search proposes which go ahead, and a position only counts once a proved trial has reached it.
 import bitset { BitSet }
-import ./blocks
-import ./promises { GroupId, Promise }
+import ./blocks { Blocks }
+import ./promises { AnyOrder, GroupId, Promise, can_all_be_kept, is_valid_order, place }
+import ./trial { are_starts_of, can_march_at }
 
 // Positions count from 1. Finding them all is NP-hard, so the search has a limit, and `undecided`
 // has any that it couldn't settle. Only a parade that's built as a puzzle should have those.
@@ -19,31 +21,60 @@ pub fn of_each(
   promises: [Promise],
   guesses: Size = max_guesses,
 ) -> List<Positions> {
-  all_blocks = relate_blocks(order, promises)
-  var found = List<Positions>(), guesses_left = guesses
-  for block in all_blocks {
-    open = without(without(span(0, order.size), block.and_ahead), block.and_behind)
-    earliest = block.and_ahead.count() - block.size + 1
+  proved require is_valid_order(order, order, promises)
+  claim result.size == order.size
+  claim every at, found in result {
+    found.possible.has(at + 1)
+      and every position in found.possible { can_march_at(order[at], position, order, promises) }
+  }
 
-    var search = Search { all_blocks, guesses_left }, leader = Positions {}
-    for position in earliest..=earliest + open.count() {
-      match search.reaches(position, earliest, open) {
-        :yes => leader.possible.push(position)
-        :unknown => leader.undecided.push(position)
-        :no => {}
+  prove is_valid_order(AnyOrder { groups: order }.groups, order, promises)
+  joined = blocks.join(order, promises) else panic("the order keeps the promises")
+  waits_for = joined.waits_for(promises)
+  all_blocks = relate_blocks(joined, waits_for)
+
+  var of_blocks = List<Positions>(), guesses_left = guesses
+  for own in 0..joined.members.size {
+    invariant of_blocks.size == own
+    invariant every number, found in of_blocks {
+      are_starts_of(found.possible, joined.members[number], order, promises)
+    }
+
+    var search = Search { all_blocks, guesses_left }
+    unsettled = search.try_each_position(all_blocks[own], order.size)
+    guesses_left = search.guesses_left
+
+    possible = trial.starts(own, search.queues, joined, waits_for, order, promises)
+    of_blocks.push(Positions {
+      possible,
+      undecided: unsettled.filter(start => not possible.has(start)),
+    })
+  }
+
+  var of_groups = List<Positions>()
+  for at, group in order {
+    invariant of_groups.size == at
+    invariant every done, found in of_groups {
+      found.possible.has(done + 1) and every position in found.possible {
+        can_march_at(order[done], position, order, promises)
       }
     }
 
-    guesses_left = search.guesses_left
-    for offset in 0..block.size {
-      found.push(Positions {
-        possible: leader.possible.map(position => position + offset),
-        undecided: leader.undecided.map(position => position + offset),
-      })
-    }
+    number = joined.number_of(group)
+    offset = joined.members[number].find(group) else panic("a group is in its block")
+    proof blocks.stands_together(joined.members[number], order, order, promises)
+    prove at == place(order, joined.members[number][0]) + offset
+    of_groups.push(of_blocks[number].further_back(offset))
   }
 
-  found
+  of_groups
+}
+
+fn Positions.further_back(self, offset: Size) -> Positions {
+  Positions {
+    possible: @possible.map(position => position + offset),
+    undecided: @undecided.map(position => position + offset),
+  }
 }
 
 // A set holds groups by their index in the marching order, and always holds whole blocks.
@@ -55,10 +86,7 @@ type Block {
 }
 
 // The blocks are in marching order, so each comes after all that have to be ahead of it.
-fn relate_blocks(order: [GroupId], promises: [Promise]) -> List<Block> {
-  joined = blocks.join(order, promises) else panic("the order keeps the promises")
-  waits_for = joined.waits_for(promises)
-
+fn relate_blocks(joined: Blocks, waits_for: [BitSet]) -> List<Block> {
   var related = List<Block>(), start = 0
   for members in joined.members {
     own = span(start, start + members.size)
@@ -84,32 +112,59 @@ fn relate_blocks(order: [GroupId], promises: [Promise]) -> List<Block> {
 type Answer = yes | no | unknown
 
 // The search for one block's positions. It notes all that it passes, which answers most questions.
-type Search { all_blocks: [Block], guesses_left: Size, seen: BitSet = BitSet.new() }
+type Search {
+  all_blocks: [Block],
+  guesses_left: Size,
+  seen: BitSet = BitSet.new(),
+  queues: List<List<Size>> = [],  // the blocks that went first, each time that it saw something new
+}
 
-// Whether letting some of the open blocks go first can move this one back from `position` to
-// `goal`. An open block takes along all of the open ones that have to be ahead of it.
-fn Search.reaches(edit self, goal: Size, position: Size, open: BitSet) -> Answer {
+// Returns the positions that it couldn't settle.
+fn Search.try_each_position(edit self, block: Block, group_count: Size) -> List<Int> {
+  ahead = without(block.and_ahead, block.and_behind)
+  open = without(without(span(0, group_count), ahead), block.and_behind)
+  earliest = ahead.count() + 1
+
+  var unsettled = List<Int>()
+  for position in earliest..=earliest + open.count() {
+    if not @seen.has(position) and @reaches(position, ahead, open) is :unknown {
+      unsettled.push(position)
+    }
+  }
+
+  unsettled
+}
+
+// Whether letting some of the open blocks go first can move this one back to `goal`, from just
+// behind those `ahead`. An open block takes along all of the open ones that have to be ahead of it.
+fn Search.reaches(edit self, goal: Size, ahead: BitSet, open: BitSet) -> Answer {
+  position = ahead.count() + 1
   if goal < position { return :no }
-  if not @seen.has(goal) { @let_pass_in_order(position, open) }
+  if not @seen.has(goal) { @let_pass_in_order(ahead, open) }
   if @seen.has(goal) { return :yes }
 
   // Settle each block that would take too many along, or hold too many back if it stayed.
   (passing, staying) = (goal - position, position + open.count() - goal)
-  var unsettled = List<read Block>(), still_open = BitSet.new(), reached = position
+  var unsettled = List<read Block>(), still_open = BitSet.new(), passed = copy ahead
   for block in @all_blocks {
     if not open.has(block.start) or block.and_ahead.count_shared(open) > passing { continue }
     if block.and_behind.count_shared(open) > staying {
-      reached += block.size
+      _ = passed.add_range(block.start, block.start + block.size)
     } else {
       unsettled.push(block)
       _ = still_open.add_range(block.start, block.start + block.size)
     }
   }
 
+  reached = passed.count() + 1
   var count_by_size = Map<Size, Int>()
   for block in unsettled { count_by_size.increment(block.size) }
   if not is_sum_of_some(count_by_size, goal - reached) { return :no }
-  if reached == goal { return :yes }
+  if reached == goal {
+    @let_pass_in_order(passed, still_open)
+    return :yes
+  }
+
   if @guesses_left == 0 { return :unknown }
   @guesses_left -= 1
 
@@ -117,24 +172,38 @@ fn Search.reaches(edit self, goal: Size, position: Size, open: BitSet) -> Answer
   // And when a late block goes first, the next pass sees new positions all the way up to it.
   guess = unsettled.min_by(block => (count_by_size[block.size], -block.start))
     else panic("some sizes make the sum")
-  behind_guess = reached + guess.and_ahead.count_shared(still_open)
+  var with_guess = copy passed
+  with_guess.add_all(guess.and_ahead)
 
   // allow(may-not-terminate): each call has at least one block fewer that's open.
-  if_it_passes = @reaches(goal, behind_guess, without(still_open, guess.and_ahead))
+  if_it_passes = @reaches(goal, with_guess, without(still_open, guess.and_ahead))
   if if_it_passes is :yes { return :yes }
 
-  if_it_stays = @reaches(goal, reached, without(still_open, guess.and_behind))
+  if_it_stays = @reaches(goal, passed, without(still_open, guess.and_behind))
   if if_it_stays is :no { if_it_passes } else { if_it_stays }
 }
 
-fn Search.let_pass_in_order(edit self, position: Size, open: BitSet) {
-  var reached = position
-  @seen.add(reached)
+fn Search.let_pass_in_order(edit self, ahead: BitSet, open: BitSet) {
+  var reached = ahead.count() + 1
+  var is_new = @seen.add(reached)
   for block in @all_blocks {
     if not open.has(block.start) { continue }
     reached += block.size
+    if @seen.has(reached) { continue }
     @seen.add(reached)
+    is_new = true
   }
+
+  if is_new { @queues.push(@numbers_in(ahead) + @numbers_in(open)) }
+}
+
+fn Search.numbers_in(self, set: BitSet) -> List<Size> {
+  var numbers = List<Size>()
+  for number, block in @all_blocks {
+    if set.has(block.start) { numbers.push(number) }
+  }
+
+  numbers
 }
 
 fn is_sum_of_some(count_by_size: Map<Size, Int>, total: Int) -> Bool {
