@@ -99,5 +99,51 @@ pub Migrations is db.Schema {
           add constraint refusal_is_explained check ((status = 'refused') = (refusal is not null))
         """,
     ),
+
+    // A parade's accepted requests can all be kept, whoever writes them. A handler judges a request
+    // first, so breaking one of these is a bug. Deleting one can't cause a contradiction.
+    db_rules.on_insert("starts_pending", "request", "new.status = 'pending'"),
+
+    // A new contradiction would involve the asker's block. So its groups each need a place of their
+    // own, in the order that they're promised, and nothing that's behind it may lead back into it.
+    db_rules.on_update(
+      "accepted_requests_agree",
+      "request",
+      """
+        new.status <> 'accepted' or (
+          with recursive
+            tie as (
+              select link.group_id, link.other_id from request link
+              where link.parade_id = new.parade_id
+                and link.status = 'accepted' and link.kind = 'directly_behind'),
+            neighbor as (
+              select tie.other_id as id, tie.group_id as next_id, 1 as step from tie
+              union all select tie.group_id, tie.other_id, -1 from tie),
+            block as (
+              select new.group_id as id, 0 as place
+              union
+              select neighbor.next_id, block.place + neighbor.step
+              from block join neighbor on neighbor.id = block.id
+              where abs(block.place) <= (select count(*) from tie)),
+            promise as (
+              select link.other_id, block.place
+              from block join request link on link.group_id = block.id
+              where link.status = 'accepted' and link.kind = 'ahead_of'),
+            behind as (
+              select promise.other_id as id from promise
+              where promise.other_id not in (select block.id from block)
+              union
+              select later.id from behind, lateral (
+                select link.other_id as id from request link
+                where link.group_id = behind.id and link.status = 'accepted'
+                union all select tie.group_id from tie where tie.other_id = behind.id) later)
+          select count(distinct block.id) = count(*) and count(distinct block.place) = count(*)
+            and not exists (
+              select 1 from promise join block other on other.id = promise.other_id
+              where other.place < promise.place)
+            and not exists (select 1 from behind join block again on again.id = behind.id)
+          from block)
+        """,
+    ),
   ]
 }

@@ -1,4 +1,5 @@
 // A slow model, which tries every order of a few groups. It uses none of the program's logic.
+import random
 import ./promises { GroupId, Promise, RequestKind }
 
 pub fn ahead(group_id: GroupId, other_id: GroupId) -> Promise {
@@ -14,6 +15,14 @@ pub const six_groups: List<GroupId> = [40, 10, 60, 30, 20, 50]
 
 pub type GroupIndex = Int where 0 <= it < 6
 pub data Wish { group: GroupIndex, kind: RequestKind, other: GroupIndex }
+
+pub fn random_wishes(edit rng: random.Rng, count: Size) -> List<Wish> {
+  List.filled_by(count, _ => Wish {
+    group: rng.below(6),
+    kind: if rng.below(3) == 0 { :directly_behind } else { :ahead_of },
+    other: rng.below(6),
+  })
+}
 
 // Numbers the wishes, and leaves out any about a group and itself, which the server refuses.
 pub fn as_promises(wishes: [Wish]) -> List<Promise> {

@@ -57,11 +57,5 @@ test "a wish is refused exactly when no order keeps it" (wishes: List<Wish>) {
 test "the same holds for long lists of wishes" {
   set_time_limit(120s)
   var rng = random.new(11)
-  for _ in 0..300 {
-    expect_model_agrees(List.filled_by(20, _ => Wish {
-      group: rng.below(6),
-      kind: if rng.below(3) == 0 { :directly_behind } else { :ahead_of },
-      other: rng.below(6),
-    }))
-  }
+  for _ in 0..300 { expect_model_agrees(model.random_wishes(edit rng, 20)) }
 }

@@ -22,12 +22,14 @@ def full_parade(gap_m, length_m):
 
 
 def accept_in_bulk(parade, kind, condition):
-    """Writes the accepted requests directly, since making each by itself would take too long."""
+    """Writes the accepted requests past the database's rules, since judging each would take too long."""
     statement = f"""
+        alter table request disable trigger user;
         insert into request (parade_id, group_id, kind, other_id, status)
         select {parade}, asker.id, '{kind}', other.id, 'accepted'
         from parade_group asker join parade_group other using (parade_id)
-        where parade_id = {parade} and {condition}"""
+        where parade_id = {parade} and {condition};
+        alter table request enable trigger user"""
     subprocess.run(["psql", "-q", os.environ["DATABASE_URL"], "-c", statement], check=True)
 
 
@@ -73,6 +75,9 @@ def one_block():
     order = order_of("one block", parade)
     assert order["blocks"] == [groups] and order["length_m"] == 999_000
 
+    accept_in_bulk(parade, "ahead_of", f"{groups[0]} < asker.id and asker.id < other.id")
+    assert accept("a block full of promises", groups[0], "ahead_of", groups[-1])[0] == 200
+
 
 def a_promise_for_every_pair():
     parade, groups = full_parade(gap_m=5, length_m=10)
@@ -86,6 +91,14 @@ def a_promise_for_every_pair():
     assert all(place["possible_positions"] == [place["position"]] for place in order["groups"])
     assert len(read(f"/parades/{parade}/requests?status=refused")["items"]) == 1
     assert timed("a group drops out", "DELETE", f"/groups/{groups[0]}")[0] == 204
+
+
+def a_long_way_back():
+    """The database checks an accept by walking all that's behind it, here in 250 steps."""
+    parade, groups = full_parade(gap_m=5, length_m=10)
+    middle = groups[SIZE // 2]
+    accept_in_bulk(parade, "ahead_of", f"(asker.id + 1 = other.id or asker.id < {middle} and {middle} < other.id)")
+    assert accept("a long way back", groups[0], "ahead_of", groups[2])[0] == 200
 
 
 def a_puzzle():
@@ -107,4 +120,5 @@ with running():
     pairs_with_every_warning()
     one_block()
     a_promise_for_every_pair()
+    a_long_way_back()
     a_puzzle()
