@@ -6,8 +6,9 @@ import server/http
 import server/row_ids { Id }
 import server/verbs { Verbs }
 import ./access { Marshal, Requests }
+import ./contradiction { cannot_all_be_kept }
 import ./groups { Group }
-import ./promises { Promise }
+import ./promises { Promise, can_all_be_kept }
 import ./requests { Refusal, Request, Status }
 import ./verdict
 
@@ -28,10 +29,44 @@ data Contradiction is Json {
   conflicts_with: List<Promise>,
 }
 
+// An accepted request can be kept with all the others. A refused one can't, and its refusal names
+// accepted ones that rule it out.
+pub spec fn is_justified(
+  request: Request,
+  status: Status,
+  refusal: Refusal?,
+  entered: [Group],
+  promised: [Promise],
+) -> Bool {
+  wish = Promise {
+    request_id: request.id.value,
+    group_id: request.group_id,
+    kind: request.kind,
+    other_id: request.other_id,
+  }
+
+  if can_all_be_kept(entered.map(group => group.id.value), promised + [wish]) {
+    return status is :accepted
+  }
+
+  status is :refused
+    and refusal is some(why)
+    and cannot_all_be_kept(why.conflicts_with + [wish])
+    and every link in why.conflicts_with { promised.has(link) }
+}
+
 // The transaction is serializable, so of two requests that contradict each other and are accepted
 // at once, one is run again and then sees the other. A refused or declined request is judged
 // afresh.
 fn accept(marshal: Marshal, edit tx: Tx, id: Id<Requests>) -> http.Response {
+  // Unless it's accepted already, it gets one decision, and main.stet claims that this is right.
+  claim record.calls.size <= 1
+  claim if succeeds {
+    any requests.find(_, sought) returned found {
+      sought == id and (found.status is :accepted or record(request: found) returned _)
+    }
+  }
+
   request = requests.find(edit tx, id)
   if request.status is :accepted { return http.json(200, json.encode(request)) }
 
@@ -50,6 +85,11 @@ fn accept(marshal: Marshal, edit tx: Tx, id: Id<Requests>) -> http.Response {
 }
 
 fn decline(marshal: Marshal, edit tx: Tx, id: Id<Requests>) -> Request {
+  // It never takes back a promise, or makes one.
+  claim before record(_, _, found, status, _) {
+    found.status is not :accepted and status is :declined
+  }
+
   request = requests.find(edit tx, id)
   if request.status is :accepted {
     fail error.conflict(

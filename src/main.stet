@@ -17,6 +17,35 @@ import ./marching_order
 import ./parades
 import ./requests
 
+// Only these functions write. Before you add one, see that it keeps the accepted requests in
+// agreement (src/changes.stet).
+claim never uses Db.write except [
+  accounts.add_account,
+  accounts.replace_token,
+  decisions.record,
+  groups.add_group,
+  groups.change_group,
+  groups.remove_group,
+  parades.add_parade,
+  parades.change_parade,
+  requests.add_request,
+  requests.withdraw,
+]
+
+// Only these give a request any status but pending.
+claim never uses access.decidable_requests except [decisions.record]
+claim never uses decisions.record except [decisions.accept, decisions.decline]
+
+// On every route, a request is only saved as accepted or refused if that's right for its parade's
+// groups and accepted requests, as the same transaction has read them.
+claim before decisions.record(_, _, request, status, refusal) inside db.change {
+  (status is :declined or any groups.by_seniority(_, parade) returned entered {
+    parade == request.parade_id and any requests.accepted(_, same_parade) returned promised {
+      same_parade == parade and decisions.is_justified(request, status, refusal, entered, promised)
+    }
+  })
+}
+
 fn add_routes(edit router: http.Router<Text>) {
   accounts.add_routes(edit router)
   parades.add_routes(edit router)

@@ -3,7 +3,7 @@ import graph { Graph }
 import ./blocks
 import ./contradiction { cannot_all_be_kept, compete, is_contradiction }
 import ./lineup
-import ./promises { GroupId, Promise, has_each_once, honors_all }
+import ./promises { GroupId, Promise, can_all_be_kept, has_each_once, honors_all }
 
 // Each answer comes with its evidence: an order that keeps every promise, or the accepted promises
 // that rule the wish out, from one end of their chain to the other.
@@ -11,6 +11,7 @@ pub type Verdict = fits(List<GroupId>) | conflicts_with(List<Promise>)
 
 // The accepted promises have to agree with each other, as they do if each was judged in its turn.
 pub fn judge(groups: [GroupId], accepted: [Promise], wish: Promise) -> Verdict {
+  claim (result is :fits(_)) == can_all_be_kept(groups, accepted + [wish])
   claim if result is :fits(order) {
     has_each_once(order, groups) and honors_all(order, accepted + [wish])
   }
