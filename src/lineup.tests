@@ -22,26 +22,12 @@ test "contradictions have no order" {
   expect line_up(groups, [behind(2, 1), ahead(1, 3), ahead(3, 2)]) is none
 }
 
-// The rank of the most senior group that this one is tied to, counting itself.
-fn block_rank(group: GroupId, promised: [Promise]) -> Int {
-  var tied = Set.of([group])
-  for _ in six_groups {
-    for promise in promised {
-      pair = [promise.group_id, promise.other_id]
-      if promise.kind == :directly_behind and pair.any(id => tied.has(id)) { tied.extend(pair) }
-    }
-  }
-
-  six_groups.find_where(id => tied.has(id)) else panic("it's one of the six")
-}
-
 test "the order is the one of all valid orders that seniority prefers" (wishes: List<Wish>) {
   var accepted = List<Promise>(), valid = model.all_orders(six_groups)
   for wish in model.as_promises(wishes) {
     wanted = accepted + [wish]
     remaining = valid.filter(order => model.is_kept(order, wish))
-    ranks = Map.of(six_groups, group => (group, block_rank(group, wanted)))
-    best = remaining.min_by(order => order.map(group => ranks[group]))
+    best = model.most_senior(remaining, six_groups, wanted)
     expect line_up(six_groups, wanted)?.order == best
 
     if best is not none { (accepted, valid) = (wanted, remaining) }

@@ -58,3 +58,26 @@ pub fn is_kept(order: [GroupId], promise: Promise) -> Bool {
 pub fn valid_orders(groups: [GroupId], promised: [Promise]) -> List<List<GroupId>> {
   all_orders(groups).filter(order => promised.all(promise => is_kept(order, promise)))
 }
+
+// The order that seniority prefers, if there's any.
+pub fn most_senior(
+  orders: [List<GroupId>],
+  by_seniority: [GroupId],
+  promised: [Promise],
+) -> List<GroupId>? {
+  ranks = Map.of(by_seniority, group => (group, block_rank(group, by_seniority, promised)))
+  orders.min_by(order => order.map(group => ranks[group]))
+}
+
+// The rank of the most senior group that this one is tied to, counting itself.
+fn block_rank(group: GroupId, by_seniority: [GroupId], promised: [Promise]) -> Int {
+  var tied = Set.of([group])
+  for _ in by_seniority {
+    for promise in promised {
+      pair = [promise.group_id, promise.other_id]
+      if promise.kind == :directly_behind and pair.any(id => tied.has(id)) { tied.extend(pair) }
+    }
+  }
+
+  by_seniority.find_where(id => tied.has(id)) else panic("it's one of them")
+}

@@ -1,0 +1,324 @@
+// Runs a season's changes on the server and on plain lists, and compares the two after each one.
+// The lists' answers come from the model that tries every order.
+import json { Json }
+import keys
+import random
+import server/scenarios { kill, start }
+import ./model
+import ./promises { Promise, RequestKind }
+import ./scene { add_parade, ask, decide, entered, entry, marshal, server_keys, with_server }
+
+with scenarios, Keys, keys.KeyChecks = server_keys()
+
+type Kind = band | dancers | riders | float
+type Status = pending | accepted | refused | declined
+
+data Group {
+  id: Int,
+  kind: Kind,
+  length_m: Int,
+  since_year: Int,
+  band_id: Int?,
+  has_horses: Bool? = none,
+  has_drums: Bool? = none,
+}
+
+data Request is Json { id: Int, group_id: Int, kind: RequestKind, other_id: Int, status: Status }
+
+data Parade {
+  id: Int,
+  gap_m: Int = 5,
+  drum_distance_m: Int = 30,
+  groups: List<Group> = [],
+  requests: List<Request> = [],
+  names_used: Int = 0,
+}
+
+// ## What the server should show
+
+data Place {
+  position: Int,
+  group_id: Int,
+  assembly_point_m: Int,
+  length_m: Int,
+  possible_positions: List<Int>,
+}
+
+data Warning { horses_id: Int, drums_id: Int, distance_m: Int }
+
+data Order is Json {
+  groups: List<Place>,
+  blocks: List<List<Int>>,
+  length_m: Int,
+  warnings: List<Warning>,
+}
+
+fn Request.as_promise(self) -> Promise {
+  Promise { request_id: @id, group_id: @group_id, kind: @kind, other_id: @other_id }
+}
+
+fn Parade.promised(self) -> List<Promise> {
+  @requests.filter(request => request.status is :accepted).map(request => request.as_promise())
+}
+
+fn Parade.by_seniority(self) -> List<Int> {
+  @groups.sorted_by(group => (group.since_year, group.id)).map(group => group.id)
+}
+
+fn Parade.order(self) -> Order {
+  promised = @promised()
+  valid = model.valid_orders(@by_seniority(), promised)
+  best = model.most_senior(valid, @by_seniority(), promised) else panic("the promises disagree")
+  in_order = @groups.sorted_by(group => best.find(group.id) else panic("an order has every group"))
+
+  var order = Order { groups: [], blocks: [], length_m: 0, warnings: @warnings(in_order) }
+  for at, group in in_order {
+    if at > 0 { order.length_m += @gap_m }
+    order.groups.push(Place {
+      position: at + 1,
+      group_id: group.id,
+      assembly_point_m: order.length_m,
+      length_m: group.length_m,
+      possible_positions: List
+        .filled_by(best.size, index => index + 1)
+        .filter(n => valid.any(other => other[n - 1] == group.id)),
+    })
+
+    order.length_m += group.length_m
+
+    if not promised.any(
+      promise => promise.kind is :directly_behind and promise.group_id == group.id
+    ) {
+      order.blocks.push([])
+    }
+
+    order.blocks[order.blocks.size - 1].push(group.id)
+  }
+
+  order
+}
+
+fn Parade.warnings(self, in_order: [Group]) -> List<Warning> {
+  var found = List<Warning>()
+  for here, horses in in_order {
+    if not (horses.has_horses else (horses.kind is :riders)) { continue }
+    for there, drums in in_order {
+      if here == there or not (drums.has_drums else (drums.kind is :band)) { continue }
+      between = in_order[min(here, there) + 1..max(here, there)]
+      distance_m = @gap_m + between.sum(group => group.length_m + @gap_m)
+      if distance_m <= @drum_distance_m {
+        found.push(Warning { horses_id: horses.id, drums_id: drums.id, distance_m })
+      }
+    }
+  }
+
+  found
+}
+
+fn Parade.expect_on_server(self) {
+  listed = marshal().get("/parades/{@id}/requests").json_at("items")
+  expect json.decode<List<Request>>(listed) == @requests
+  expect json.decode<Order>(marshal().get("/parades/{@id}/order").body) == @order()
+}
+
+// ## Changes
+// Each makes one call, and says how it turned out.
+
+type Outcome =
+  | skipped
+  | entered
+  | entry_changed
+  | entry_is_bound
+  | dropped_out
+  | dropped_out_with_promises
+  | asked
+  | asked_twice
+  | accepted
+  | accepted_after_refusal
+  | refused
+  | declined
+  | already_promised
+  | withdrawn
+  | promise_withdrawn
+  | distances_changed
+  | restarted
+
+fn Parade.pick_band(self, edit rng: random.Rng, own_id: Int?) -> Int? {
+  bands = @groups.filter(group => group.kind is :band and group.id != own_id)
+  rng.choice(bands)?.id
+}
+
+// Bands are common, so that blocks get long.
+fn pick_kind(edit rng: random.Rng) -> Kind {
+  if rng.below(3) == 0 { :band } else { Kind.all[rng.below(4)] }
+}
+
+fn pick_override(edit rng: random.Rng) -> Bool? {
+  if rng.below(2) == 0 { none } else { rng.below(2) == 0 }
+}
+
+fn Parade.enter(edit self, edit rng: random.Rng) -> Outcome {
+  (kind, length_m, since_year) = (pick_kind(edit rng), 1 + rng.below(20), 1900 + rng.below(3))
+  band_id = @pick_band(edit rng, none)
+  @names_used += 1
+  id = entered(
+    @id,
+    entry("Group {@names_used}", kind.name, length_m, since_year).put("band_id", band_id),
+  )
+  @groups.push(Group { id, kind, length_m, since_year, band_id })
+  :entered
+}
+
+fn Parade.change_entry(edit self, edit rng: random.Rng, at: Size) -> Outcome {
+  var group = copy @groups[at], patch = json.object()
+  match rng.below(4) {
+    0 => {
+      (group.length_m, group.since_year) = (1 + rng.below(20), 1900 + rng.below(3))
+      patch = patch.put("length_m", group.length_m).put("since_year", group.since_year)
+    }
+    1 => {
+      (group.has_horses, group.has_drums) = (pick_override(edit rng), pick_override(edit rng))
+      patch = patch.put("has_horses", group.has_horses).put("has_drums", group.has_drums)
+    }
+    2 => {
+      group.kind = pick_kind(edit rng)
+      patch = patch.put("kind", group.kind.name)
+    }
+    else => {
+      group.band_id = @pick_band(edit rng, group.id)
+      patch = patch.put("band_id", group.band_id)
+    }
+  }
+
+  is_missed_as_band = group.kind is not :band and @groups.any(other => other.band_id == group.id)
+  leaves_its_band = @requests.any(request => {
+    request.group_id == group.id
+      and request.kind is :directly_behind
+      and request.other_id != group.band_id
+  })
+
+  is_bound = is_missed_as_band or leaves_its_band
+  expect marshal().patch("/groups/{group.id}", patch.finish()).status()
+    == if is_bound { 409 } else { 200 }
+  if is_bound { return :entry_is_bound }
+  @groups[at] = group
+  :entry_changed
+}
+
+fn Parade.drop_out(edit self, at: Size) -> Outcome {
+  (id, promises_before) = (@groups.remove(at).id, @promised().size)
+  expect marshal().delete("/groups/{id}").status() == 204
+  @requests.retain(request => request.group_id != id and request.other_id != id)
+  for edit group in @groups {
+    if group.band_id == id { group.band_id = none }
+  }
+
+  if @promised().size < promises_before { :dropped_out_with_promises } else { :dropped_out }
+}
+
+fn Parade.ask(edit self, group_id: Int, kind: RequestKind, other_id: Int) -> Outcome {
+  if group_id == other_id { return :skipped }
+  reply = ask(marshal(), group_id, kind.name, other_id)
+  if @requests.any(
+    made => (made.group_id, made.kind, made.other_id) == (group_id, kind, other_id)
+  ) {
+    expect reply.text_at("code") == "already_asked"
+    return :asked_twice
+  }
+
+  @requests.push(Request { id: reply.int_at("id"), group_id, kind, other_id, status: :pending })
+  :asked
+}
+
+fn Parade.accept(edit self, at: Size) -> Outcome {
+  (wish, promised) = (@requests[at].as_promise(), @promised())
+  reply = decide(wish.request_id, "accept")
+  if not model.valid_orders(@by_seniority(), promised + [wish]).is_empty() {
+    expect reply.status() == 200
+    was = replace(edit @requests[at].status, :accepted)
+    return if was is :refused { :accepted_after_refusal } else { :accepted }
+  }
+
+  expect reply.status() == 409
+  chain = json.decode<List<Promise>>(reply.json_at("conflicts_with"))
+  expect chain.all(link => promised.has(link))
+  expect model.valid_orders(@by_seniority(), chain + [wish]).is_empty()
+  @requests[at].status = :refused
+  :refused
+}
+
+fn Parade.decline(edit self, at: Size) -> Outcome {
+  is_promised = @requests[at].status is :accepted
+  expect decide(@requests[at].id, "decline").status() == if is_promised { 409 } else { 200 }
+  if is_promised { return :already_promised }
+  @requests[at].status = :declined
+  :declined
+}
+
+fn Parade.withdraw(edit self, at: Size) -> Outcome {
+  request = @requests.remove(at)
+  expect marshal().delete("/requests/{request.id}").status() == 204
+  if request.status is :accepted { :promise_withdrawn } else { :withdrawn }
+}
+
+fn Parade.change_distances(edit self, gap_m: Int, drum_distance_m: Int) -> Outcome {
+  (@gap_m, @drum_distance_m) = (gap_m, drum_distance_m)
+  patch = json.object().put("gap_m", gap_m).put("drum_distance_m", drum_distance_m).finish()
+  expect marshal().patch("/parades/{@id}", patch).status() == 200
+  :distances_changed
+}
+
+// A parade has three to five groups, so that requests often meet.
+fn Parade.change_at_random(edit self, edit rng: random.Rng) -> Outcome {
+  if @groups.size < 3 { return @enter(edit rng) }
+  if not @requests.is_empty() and rng.below(2) == 0 {
+    request = rng.below(@requests.size)
+    return match rng.below(10) {
+      0 => @decline(request)
+      1 | 2 => @withdraw(request)
+      else => @accept(request)
+    }
+  }
+
+  at = rng.below(@groups.size)
+  group = @groups[at]
+  match rng.below(24) {
+    0..=7 => @ask(group.id, :ahead_of, @groups[rng.below(@groups.size)].id)
+    8..=12 => @ask(group.id, :directly_behind, group.band_id else return :skipped)
+    13..=17 => @change_entry(edit rng, at)
+    18..=20 => if @groups.size < 5 { @enter(edit rng) } else { :skipped }
+    21 => @drop_out(at)
+    22 => @change_distances(rng.below(6), rng.below(30))
+    else => {
+      kill()
+      start([])
+      :restarted
+    }
+  }
+}
+
+// There are two parades, so that one's groups or requests would be noticed in the other.
+fn run_season(seed: u64, changes: Size) -> List<Outcome> {
+  var rng = random.new(seed), parades = [Parade { id: add_parade() }, Parade { id: add_parade() }]
+  var outcomes = List<Outcome>()
+  for turn in 0..changes {
+    edit parade = parades[turn % 2]
+    outcomes.push(parade.change_at_random(edit rng))
+    parade.expect_on_server()
+  }
+
+  outcomes
+}
+
+test "the server agrees with the model through a long season, which has every outcome" {
+  set_time_limit(120s)
+  with_server(() => {
+    outcomes = run_season(11, 1500)
+    expect Outcome.all.filter(outcome => not outcomes.has(outcome)) == []
+  })
+}
+
+test "the server agrees with the model through any short season" (seed: u64) {
+  set_time_limit(120s)
+  with_server(() => _ = run_season(seed, 60))
+}
