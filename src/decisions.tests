@@ -100,3 +100,41 @@ test "whatever fails, two opposite requests are never both accepted, and an answ
     }
   })
 }
+
+test "an accept that races a withdrawal or a drop-out is judged wholly before it or after it" {
+  set_time_limit(120s)
+  is_drop_out = each(false, true)
+  with_server(() => {
+    floats = add_floats(3)
+    ids = List.filled_by(3, at => asked(floats[at], "ahead_of", floats[(at + 1) % 3]))
+    for id in ids[..2] { expect decide(id, "accept").status() == 200 }
+
+    link = if is_drop_out { "/groups/{floats[1]}" } else { "/requests/{ids[0]}" }
+    replies = simulate(only: [], () => tasks.map_index(3, at => match at {
+      0 => decide(ids[2], "accept")
+      1 => marshal().delete(link)
+      else => marshal().get("/parades/1/order")
+    }))
+
+    expect replies[1].status() == 204 and replies[2].status() == 200
+    status = marshal().get("/requests/{ids[2]}").text_at("status")
+    is_still_first = marshal().get("/parades/1/order").int_at("groups.0.group_id") == floats[0]
+    expect replies[0].status() == if is_still_first { 409 } else { 200 }
+    expect status == if is_still_first { "refused" } else { "accepted" }
+    expect decide(ids[2], "accept").status() == 200
+  })
+}
+
+test "a decline that races an accept never takes the promise back" {
+  set_time_limit(120s)
+  with_server(() => {
+    floats = add_floats(2)
+    id = asked(floats[1], "ahead_of", floats[0])
+    replies = simulate(
+      only: [],
+      () => tasks.map_index(2, at => decide(id, if at == 0 { "accept" } else { "decline" })),
+    )
+    expect replies[0].status() == 200 and replies[1].status() is 200 | 409
+    expect count_with("accepted") == 1
+  })
+}
