@@ -30,6 +30,7 @@ pub spec fn is_made_of(head: [GroupId], placed: BitSet, joined: Blocks) -> Bool 
   }
 }
 
+// The code's test on sets of numbers says exactly whether a block is free.
 pub proof fn waiting_means(
   head: [GroupId],
   placed: BitSet,
@@ -51,15 +52,6 @@ pub proof fn waiting_means(
     0 <= joined.number(group) < joined.members.size
       and head.has(group) == placed.has(joined.number(group))
   }
-
-  prove every number, block in joined.members {
-    every group in groups { block.has(group) == (joined.number(group) == number) }
-  }
-
-  prove every promise in promises {
-    joined.number(promise.front()) == joined.number(promise.rear())
-      or waits_for[joined.number(promise.rear())].has(joined.number(promise.front()))
-  }
 }
 
 pub proof fn free_block_may_follow(
@@ -74,14 +66,6 @@ pub proof fn free_block_may_follow(
   claim is_valid_head(head + block, groups, promises)
 
   block_keeps_its_own(block, groups, promises)
-  prove every promise in promises {
-    if (head + block).has(promise.rear())
-        or (promise.is_direct() and (head + block).has(promise.front())) {
-      honors(head + block, promise)
-    }
-  } by {
-    joining_keeps(head, block, promise)
-  }
 }
 
 proof fn block_keeps_its_own(block: [GroupId], groups: [GroupId], promises: [Promise]) {
@@ -151,14 +135,6 @@ pub proof fn some_block_is_free(
   }
 }
 
-pub proof fn splits_around(pieces: [List<GroupId>], at: Int) {
-  require 0 <= at < pieces.size
-  claim pieces.flat_map(block => block)
-    == pieces[..at].flat_map(block => block)
-      + pieces[at]
-      + pieces[at + 1..].flat_map(block => block)
-}
-
 // The order without some of its groups.
 pub spec fn others(order: [GroupId], gone: [GroupId]) -> [GroupId] {
   order.filter(group => not gone.has(group))
@@ -179,7 +155,6 @@ pub proof fn leaving_keeps(order: [GroupId], gone: [GroupId], promises: [Promise
     spec rear = place(order, promise.rear())
     moves_up(order, gone, front)
     moves_up(order, gone, rear)
-    moves_up(order[..rear], gone, front)
   }
 }
 
@@ -201,7 +176,4 @@ pub proof fn head_can_be_finished(
   claim is_valid_order(head + others(order, head), groups, promises)
 
   leaving_keeps(order, head, promises)
-  prove every promise in promises { honors(head + others(order, head), promise) } by {
-    joining_keeps(head, others(order, head), promise)
-  }
 }

@@ -1,16 +1,15 @@
 // Puts the groups in one marching order.
 import bitset { BitSet }
-import ./blocks { Blocks, is_block, stands_together }
-import ./promises {
-  AnyOrder, GroupId, Promise, can_all_be_kept, has_each_once, has_no_repeats, honors, honors_all,
-  is_marching_order, is_valid_order, place,
-}
+import ./blocks { Blocks, is_block }
 import ./heads { is_free, is_valid_head }
+import ./promises {
+  GroupId, Promise, can_all_be_kept, has_each_once, is_marching_order, is_valid_order, place,
+}
 
 part proofs/lineup
 
 // The same groups twice, from the head of the parade to its tail.
-pub data Lineup { order: List<GroupId> = [], blocks: List<List<GroupId>> = [] }
+pub data Lineup { order: List<GroupId>, blocks: List<List<GroupId>> }
 
 // The blocks are the order, cut wherever no promise ties a group to the one directly ahead.
 pub spec fn are_blocks_of(pieces: [List<GroupId>], order: [GroupId], promises: [Promise]) -> Bool {
@@ -80,8 +79,6 @@ pub fn line_up(by_seniority: [GroupId], promises: [Promise]) -> Lineup? {
 
   // This is what notices blocks that wait for each other, or a promise that's broken inside one.
   if not is_marching_order(lined.order, by_seniority, promises) { return none }
-  prove is_valid_order(AnyOrder { groups: lined.order }.groups, by_seniority, promises)
-  prove can_all_be_kept(by_seniority, promises)
   proof seniority_spares_bystanders(lined.blocks, lined.order, by_seniority, promises)
   lined
 }

@@ -39,11 +39,11 @@ claim never uses decisions.record except [decisions.accept, decisions.decline]
 // On every route, a request is only saved as accepted or refused if that's right for its parade's
 // groups and accepted requests, as the same transaction has read them.
 claim before decisions.record(_, _, request, status, refusal) inside db.change {
-  (status is :declined or any groups.by_seniority(_, parade) returned entered {
+  status is :declined or any groups.by_seniority(_, parade) returned entered {
     parade == request.parade_id and any requests.accepted(_, same_parade) returned promised {
       same_parade == parade and decisions.is_justified(request, status, refusal, entered, promised)
     }
-  })
+  }
 }
 
 fn add_routes(edit router: http.Router<Text>) {

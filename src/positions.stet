@@ -28,7 +28,6 @@ pub fn of_each(
       and every position in found.possible { can_march_at(order[at], position, order, promises) }
   }
 
-  prove is_valid_order(AnyOrder { groups: order }.groups, order, promises)
   joined = blocks.join(order, promises) else panic("the order keeps the promises")
   waits_for = joined.waits_for(promises)
   all_blocks = relate_blocks(joined, waits_for)

@@ -96,7 +96,6 @@ proof fn each_once_means(order: [GroupId], groups: [GroupId]) {
   claim has_each_once(order, groups) == is_valid_order(order, groups, [])
 
   no_repeats_means(order)
-  no_repeats_means(groups)
   if is_valid_order(order, groups, []) {
     pigeonhole(order, id => id, groups)
     pigeonhole(groups, id => id, order)
@@ -109,9 +108,5 @@ proof fn no_repeats_means(groups: [GroupId]) {
   prove every at, group in groups {
     (groups.count_of(group) == 1)
       == (not groups[..at].has(group) and not groups[at + 1..].has(group))
-  } by {
-    prove groups[..at] + [group] + groups[at + 1..] == groups
-    count_of_concat(groups[..at] + [group], groups[at + 1..], group)
-    count_of_concat(groups[..at], [group], group)
   }
 }

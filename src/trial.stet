@@ -54,7 +54,6 @@ pub fn starts(
   block = joined.members[own]
   now = 1 + (order.find(block[0]) else panic("the blocks were made from this order"))
   prove can_start_at(block, now, order, promises) by {
-    prove is_valid_order(AnyOrder { groups: order }.groups, order, promises)
     blocks.stands_together(block, order, order, promises)
   }
 
@@ -65,13 +64,7 @@ pub fn starts(
       if found.has(start) { can_start_at(block, start, order, promises) }
     }
 
-    for opening in openings(own, queue, joined, waits_for, order, promises) {
-      invariant found.has(now) and every start: Int {
-        if found.has(start) { can_start_at(block, start, order, promises) }
-      }
-
-      found.add(opening)
-    }
+    for opening in openings(own, queue, joined, waits_for, order, promises) { found.add(opening) }
   }
 
   found.list().map(start => Int(start))
@@ -97,7 +90,6 @@ fn openings(
   for turn in 0..=queue.size {
     invariant is_valid_head(head, groups, promises) and is_made_of(head, gone, joined)
     invariant position == head.size + 1 and not gone.has(own)
-    invariant every start in starts { can_start_at(joined.members[own], start, groups, promises) }
 
     proof heads.waiting_means(head, gone, joined, waits_for, groups, promises)
     if gone.has_all(waits_for[own]) {
@@ -137,10 +129,6 @@ proof fn free_block_can_start(
     }
   } by {
     heads.head_can_be_finished(head + block, valid.groups, groups, promises)
-    spec finished = AnyOrder { groups: head + block + heads.others(valid.groups, head + block) }
-    prove is_valid_order(finished.groups, groups, promises)
-    prove every offset, group in block { finished.groups[head.size + offset] == group }
-    prove every offset, group in block { place(finished.groups, group) == head.size + offset }
   }
 }
 

@@ -55,8 +55,6 @@ proof fn followed_to_its_end(
 proof fn blocks_are_apart(block: [GroupId], other: [GroupId], promises: [Promise]) {
   require is_block(block, promises), is_block(other, promises), not other.has(block[0])
   claim every group in block { not other.has(group) }
-
-  prove every at in 0..block.size { not other.has(block[at]) }
 }
 
 // The first that's left over in a valid order would follow a band whose block doesn't have it.
@@ -84,8 +82,6 @@ proof fn no_group_is_left_over(members: [List<GroupId>], groups: [GroupId], prom
         promise => promise.kind is :directly_behind and promise.group_id == valid.groups[at]
       ) is some(tie) {
         prove honors(valid.groups, tie)
-        prove at > 0 and valid.groups[at - 1] == tie.other_id
-        prove any block in members { block.has(tie.other_id) }
       }
     }
   }
@@ -102,5 +98,4 @@ pub proof fn stands_together(
   claim every at, group in block { place(order, group) == place(order, block[0]) + at }
 
   prove every at in 1..block.size { place(order, block[at]) == place(order, block[at - 1]) + 1 }
-  prove every at in 0..block.size { place(order, block[at]) == place(order, block[0]) + at }
 }

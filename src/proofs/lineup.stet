@@ -88,12 +88,9 @@ proof fn seniority_spares_bystanders(
     }
   } by {
     bystander_is_a_block(senior, pieces, order, by_seniority, promises)
-    bystander_is_a_block(junior, pieces, order, by_seniority, promises)
     spec early = piece_with(pieces, by_seniority[senior])
     spec late = piece_with(pieces, by_seniority[junior])
     prove not may_pass(pieces, late, pieces[early], by_seniority, promises)
-    prove early < late
-    heads.splits_around(pieces[..late], early)
   }
 }
 
@@ -118,12 +115,5 @@ proof fn bystander_is_a_block(
     and rank(pieces[at], by_seniority) == seniors
     and place(order, group) == pieces[..at].flat_map(block => block).size
 
-  prove order.has(group)
-  prove at >= 0
-  heads.splits_around(pieces, at)
-  spec inside = place(pieces[at], group)
-  prove if inside > 0 { blocks.is_tied(pieces[at][inside - 1], group, promises) }
   prove if pieces[at].size > 1 { blocks.is_tied(pieces[at][0], pieces[at][1], promises) }
-  prove pieces[at] == [group]
-  prove order[pieces[..at].flat_map(block => block).size] == group
 }
