@@ -12,13 +12,15 @@ SPEC.md leaves these open. Each has the answer that the program goes by.
 
 ## Rules that must always hold
 1. Every group marches exactly once.
-2. Every request that the marshal has accepted is honored.
+2. Every request that the marshal has accepted is honored. So a parade's accepted requests can
+   always be kept together.
 3. A request is only refused as a contradiction if it can't be kept together with the accepted
    ones, and the refusal names those that it conflicts with.
 4. A group's assembly point is the lengths and gaps ahead of it, added up in whole meters, so no
    two groups are sent to the same piece of street.
 5. Horses never stand near another group's drums without a warning.
-6. A position is only called possible if the group could march there with every promise kept.
+6. A position is only called possible if the group could march there with every promise kept, and
+   the position that it has is always among them.
 7. Only a marshal decides a request, and no leader asks or withdraws for another's group.
 
 ## Other rules
@@ -32,6 +34,7 @@ SPEC.md leaves these open. Each has the answer that the program goes by.
 
 **Requests**
 - "Ahead of" means anywhere ahead. Only accepted requests bind, so pending ones may contradict.
+- A request starts as pending. The database refuses any other, even from an import.
 - A group makes the same request once. To ask afresh, it withdraws the old one.
 - A group's own band can't be changed until its request to march behind it is withdrawn.
 - A refused or declined request can be accepted later, and is then judged again.

@@ -70,22 +70,44 @@ A request that creates a parade, a group, a request or an account can safely be 
 same `Idempotency-Key` header.
 
 ## What's proved, and what's only tested
-**Proved,** for the groups and accepted requests that were read from the database:
-- Each assembly point in the order is the lengths of the groups ahead plus a gap for each, and no
-  two groups stand closer than the gap.
-- Given where the groups stand and which have horses or drums, there's a warning for every pair
-  that's too near, with its distance, and for no other. Which groups those are, and that the reply
-  carries the warnings, is only tested.
+**Proved of the order's reply** (`draw_up` in src/marching_order.stet), for the groups and accepted
+requests that were read from the database:
+- It has every group exactly once, and honors every accepted request.
+- Its blocks are that order, cut wherever no request ties a group to the one directly ahead.
+- Of the blocks that are free to go next, the one with the most senior group goes. Two groups that
+  no accepted request names march by seniority. Sorting the groups by their years is only tested.
+- Each assembly point is the lengths of the groups ahead plus a gap for each, so no two groups stand
+  closer than the gap. The parade is as long as its groups and the gaps between them.
+- There's a warning, with its distance, wherever one group's horses are too near another's drums,
+  going by their entries, and nowhere else.
+- For each of a group's possible positions, some order has it there and keeps every promise. Its own
+  position is among them. That none is missing is only tested.
 
-**Checked on every call,** by checks that are proved. If one failed, the call would get a 500:
-- An order has every group exactly once, and honors every accepted request.
-- A request is only judged to fit if there's an order that keeps it and all the accepted ones.
-- A refusal's chain has only accepted requests, and no order could keep them and the new one.
+**Proved of the decisions** (src/main.stet, src/lineup.stet and src/changes.stet):
+- Lining up never says that there's no order when there is one.
+- On every route, a request is only saved as accepted if some order keeps it along with the accepted
+  ones that were read for its parade. It's only saved as refused if none does, and then with a chain
+  of accepted requests that rules it out. One that was read as accepted is never declined.
+- Requests that can all be kept still can after a withdrawal, a drop-out or a new group. That the
+  SQL makes just those changes is only tested.
+
+The proofs are about calls that return, so they don't rule out a 500. They can't see which rows a
+statement reads or writes, and they end before a reply is written as JSON.
+
+**Checked on every call.** If one of these failed, the call would get a 500 and save nothing:
+- A refusal's chain and the possible positions come from searches that aren't proved. What's said of
+  them above holds because proved code checks each answer.
+- The database refuses a commit that accepts a request which contradicts the accepted ones, even
+  from another program. That rule is SQL (src/database.stet), and is tested against the model below.
 
 **Only tested:**
-- Against a model that tries every order of six groups: that an order or a chain is always found,
-  that a chain has no needless link, that seniority makes the free choices, and that the possible
-  positions are exactly right. Positions are also tested on parades of nine blocks.
-- On the running server: what's saved and read, who may do what, the words of a refusal, and that
-  requests accepted at the same time can't contradict each other, even with crashes or two copies.
-- Parades of 500 groups, with up to 125,000 promises, get each answer in about half a second or less.
+- Against a model that tries every order of six groups: that a chain is always found and has no
+  needless link, and that no possible position is missing. Positions are also tested on parades of
+  nine blocks.
+- The running server against that model, through random seasons of decisions, withdrawals,
+  drop-outs, changed entries and restarts. The requests and the order are compared after each change.
+- On the running server: who may do what, the words of a refusal, an accept that races a withdrawal,
+  a drop-out or a decline, and that requests accepted at the same time can't contradict each other,
+  even with crashes or two copies.
+- Parades of 500 groups, with up to 125,000 promises, get their answers within the server's limits.
+  Timed by hand, the slowest took under a second.
