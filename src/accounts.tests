@@ -1,6 +1,9 @@
 import keys
+import tasks
 import server/scenarios
-import ./scene { add_leader, marshal, server_keys, with_server, with_token }
+import ./scene {
+  add_deputy, add_leader, issue_token, marshal, server_keys, with_server, with_token,
+}
 
 with scenarios, Keys, keys.KeyChecks = server_keys()
 
@@ -22,5 +25,21 @@ test "a new token ends the last one" {
     expect marshal().post("/accounts/2/token", "").status() == 201
     expect deputy.get("/accounts").status() == 401
     expect marshal().post("/accounts/3/token", "").status() == 404
+  })
+}
+
+test "a marshal who's locked out can't take the account back by a call that began earlier" {
+  with_server(() => {
+    deputy = add_deputy()
+    (late, lock_out) = tasks.all(
+      () => deputy.client.with_slow_body(1s).post("/accounts/{deputy.id}/token", "  \{\}"),
+      () => {
+        _ = tasks.sleep(100ms)
+        issue_token(deputy.id)
+      },
+    )
+
+    expect late.status() == 401
+    expect with_token("successor", lock_out.text_at("token")).get("/accounts").status() == 200
   })
 }

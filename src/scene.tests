@@ -23,16 +23,18 @@ pub fn with_token(name: Str, token: Str) -> TestClient {
 
 pub fn marshal() -> TestClient { with_token("marshal", marshal_token) }
 
-pub data Leader { id: Int, client: TestClient }
+pub data Account { id: Int, client: TestClient }
 
-pub fn add_leader(name: Str) -> Leader {
-  body = json.object().put("name", name).put("role", "leader").finish()
+fn add_account(name: Str, role: Str) -> Account {
+  body = json.object().put("name", name).put("role", role).finish()
   id = marshal().post("/accounts", body).int_at("id")
-  Leader {
-    id,
-    client: with_token(name, marshal().post("/accounts/{id}/token", "").text_at("token")),
-  }
+  Account { id, client: with_token(name, issue_token(id).text_at("token")) }
 }
+
+pub fn add_leader(name: Str) -> Account { add_account(name, "leader") }
+pub fn add_deputy() -> Account { add_account("deputy", "marshal") }
+
+pub fn issue_token(account_id: Int) -> Reply { marshal().post("/accounts/{account_id}/token", "") }
 
 pub fn add_parade() -> Int {
   marshal().post("/parades", `{"name":"Zoch","gap_m":5}`).int_at("id")
