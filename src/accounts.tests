@@ -1,8 +1,8 @@
 import keys
 import tasks
-import server/scenarios
+import server/scenarios { Reply }
 import ./scene {
-  add_deputy, add_leader, issue_token, marshal, server_keys, with_server, with_token,
+  Account, add_deputy, add_leader, issue_token, marshal, server_keys, with_server, with_token,
 }
 
 with scenarios, Keys, keys.KeyChecks = server_keys()
@@ -28,18 +28,50 @@ test "a new token ends the last one" {
   })
 }
 
+// The account gets a new token while the call's body is still on its way. Returns both replies.
+fn lock_out_during(account: Account, method: Str, path: Str) -> (Reply, Reply) {
+  tasks.all(
+    () => account.client.with_slow_body(1s).call(method, path, `  {}`),
+    () => {
+      _ = tasks.sleep(100ms)
+      issue_token(account.id)
+    },
+  )
+}
+
 test "a marshal who's locked out can't take the account back by a call that began earlier" {
   with_server(() => {
     deputy = add_deputy()
-    (late, lock_out) = tasks.all(
-      () => deputy.client.with_slow_body(1s).post("/accounts/{deputy.id}/token", "  \{\}"),
-      () => {
-        _ = tasks.sleep(100ms)
-        issue_token(deputy.id)
-      },
+    (late, lock_out) = lock_out_during(deputy, "POST", "/accounts/{deputy.id}/token")
+    expect late.status() == 401
+    expect with_token("successor", lock_out.text_at("token")).get("/accounts").status() == 200
+  })
+}
+
+test "no route serves a call whose token has ended by the time it's all there" {
+  with_server(() => {
+    routes = scenarios.served_routes().filter(((_, pattern)) => pattern != "/healthz")
+    expect not routes.is_empty()
+    served = routes.filter(((method, pattern)) => {
+      lock_out_during(add_deputy(), method, pattern.replace(":id", "1")).0.status() != 401
+    })
+
+    expect served == []
+  })
+}
+
+test "a lock-out holds, however it races the account's own call for a token" {
+  set_time_limit(120s)
+  with_server(() => {
+    deputy = add_deputy()
+    (_, lock_out) = simulate(
+      only: [],
+      () => tasks.all(
+        () => deputy.client.post("/accounts/{deputy.id}/token", ""),
+        () => issue_token(deputy.id),
+      ),
     )
 
-    expect late.status() == 401
     expect with_token("successor", lock_out.text_at("token")).get("/accounts").status() == 200
   })
 }
