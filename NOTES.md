@@ -22,6 +22,7 @@ SPEC.md leaves these open. Each has the answer that the program goes by.
 6. A position is only called possible if the group could march there with every promise kept, and
    the position that it has is always among them.
 7. Only a marshal decides a request, and no leader asks or withdraws for another's group.
+8. A token that has ended starts nothing more, even by a call that was still being sent.
 
 ## Other rules
 **Groups**

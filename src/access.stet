@@ -1,13 +1,16 @@
 // Who is calling, and which rows they may reach. A statement takes each table from one of these
 // functions, so a handler can't forget a rule.
 
+import error
 import json { Json }
 import keys
 import sql { Row }
 import server/auth
-import server/http { MaybeStaff, SignedIn, Staff }
+import server/db { Tx }
+import server/http { MaybeStaff, Staff }
 import server/row_ids
 import server/tables
+import server/verbs
 
 // ## Callers
 
@@ -16,29 +19,64 @@ pub type Role = leader | marshal
 pub Role is Json
 pub Role is Row
 
-pub type Member = SignedIn<Text>             // a leader or a marshal
-pub type LeaderOrMarshal = MaybeStaff<Text>  // the same, and it says which
-pub type Marshal = Staff<Text>
+// The first marshal's token is a setting, so it has no hash. Every other is stored, as its hash.
+pub type Login { account_id: Int, token_hash: [u8; 32]? }
 
 // A migration adds this account.
-const first_marshal_id: Str = "1"
+const first_marshal_id = 1
 
 data TokenOwner is Row { id: Int, role: Role }
 
-// The first marshal's token is a setting. Every other is stored, as its hash.
-pub fn sign_in(request: http.SignInRequest, marshal_token: keys.Key) -> auth.SignIn<Text> {
+pub fn sign_in(request: http.SignInRequest, marshal_token: keys.Key) -> auth.SignIn<Login> {
   proof = auth.verify_key("MARSHAL_TOKEN", request.bearer(), marshal_token) catch e {
     return auth.key_unavailable(e)
   }
 
   if proof is not none {
-    return auth.by_proof_lookup(proof, _ => :found(copy first_marshal_id, Int(Role.marshal)))
+    first = Login { account_id: first_marshal_id, token_hash: none }
+    return auth.by_proof_lookup_with_id(proof, _ => :found(first, Int(Role.marshal)), account_of)
   }
 
-  auth.by_hash(request.bearer(), hash => {
-    owner = Accounts.whole().find_by_token<TokenOwner>("token_hash", hash) else return :unknown
-    :found("{owner.id}", Int(owner.role))
-  })
+  auth.by_hash_with_id(request.bearer(), find_login, account_of)
+}
+
+fn find_login(take hash: [u8; 32]) -> auth.LookupResult<Login> {
+  owner = Accounts.whole().find_by_token<TokenOwner>("token_hash", hash) else return :unknown
+  :found(Login { account_id: owner.id, token_hash: hash }, Int(owner.role))
+}
+
+fn account_of(login: Login) -> Text { "{login.account_id}" }
+
+// Seconds can pass between the sign-in and the handler, so its transaction looks at the token
+// again.
+fn Login.confirm(self, edit tx: Tx) {
+  hash = @token_hash else return
+  if tx.one<Int>("select id from {Accounts.rows()} where token_hash = {hash}") is none {
+    fail error.new(401, "sign in to do this")
+  }
+}
+
+// A leader or a marshal.
+pub check Member { account_id: Int, is_marshal: Bool }
+
+pub Member is verbs.Caller<Login> {
+  checks = ["current token"]
+
+  fn admit(take by: MaybeStaff<Login>, _given: (), edit tx: Tx) -> Member {
+    by.caller.id.confirm(edit tx)
+    Member { account_id: by.caller.id.account_id, is_marshal: by.staff is not none }
+  }
+}
+
+pub check Marshal {}
+
+pub Marshal is verbs.Caller<Login> {
+  checks = ["current token"]
+
+  fn admit(take by: Staff<Login>, _given: (), edit tx: Tx) -> Marshal {
+    by.id.confirm(edit tx)
+    Marshal {}
+  }
 }
 
 // ## Tables
@@ -96,13 +134,12 @@ pub fn requests() -> sql.Rows<Requests> { Requests.rows().read_only() }
 
 // The requests that the caller may make or withdraw. A marshal can act for any group, and a leader
 // only for those that they lead now. Nothing can be decided through these rows.
-pub fn own_requests(user: LeaderOrMarshal) -> sql.Writable<Requests, sql.Everyone> {
+pub fn own_requests(user: Member) -> sql.Writable<Requests, sql.Everyone> {
   undecided = Requests.rows().restrict_to("true", after_write: "status = 'pending'")
-  if user.staff is not none { return undecided }
+  if user.is_marshal { return undecided }
 
-  account_id = user.caller.id.to_int() else panic("sign_in gives an account's id")
   undecided.restrict_to(
-    "group_id in (select led.id from {groups()} led where led.leader_id = {account_id})"
+    "group_id in (select led.id from {groups()} led where led.leader_id = {user.account_id})"
   )
 }
 

@@ -5,14 +5,14 @@ import server/db { Tx }
 import server/http
 import server/row_ids { Id }
 import server/verbs { Verbs }
-import ./access { Marshal, Requests }
+import ./access { Login, Marshal, Requests }
 import ./contradiction { cannot_all_be_kept }
 import ./groups { Group }
 import ./promises { Promise, can_all_be_kept }
 import ./requests { Refusal, Request, Status }
 import ./verdict
 
-pub fn add_routes(edit router: http.Router<Text>) {
+pub fn add_routes(edit router: http.Router<Login>) {
   // A full parade can have over 100,000 promises to go through. A repeat needs no key, since
   // accepting a request twice changes nothing.
   router.with(http.Options { cpu: 2s }, slow => {

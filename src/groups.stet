@@ -9,12 +9,12 @@ import server/http { Created }
 import server/row
 import server/row_ids { Id }
 import server/verbs { Verbs }
-import ./access { Groups, Marshal, Member, Parades }
+import ./access { Groups, Login, Marshal, Member, Parades }
 import ./parades
 import ./street { Marcher }
 import ./values { Length, Name, Paging }
 
-pub fn add_routes(edit router: http.Router<Text>) {
+pub fn add_routes(edit router: http.Router<Login>) {
   router.query("GET /parades/:id/groups", list_groups)
   router.change("POST /parades/:id/groups", add_group)
   router.query("GET /groups/:id", show_group)

@@ -5,7 +5,7 @@ import server/db
 import server/http
 import server/row_ids { Id }
 import server/verbs { Verbs }
-import ./access { Member, Parades }
+import ./access { Login, Member, Parades }
 import ./groups { Entry, Group }
 import ./lineup { are_blocks_of, follows_seniority, spares_bystanders }
 import ./parades { Parade }
@@ -17,7 +17,7 @@ import ./trial { can_march_at }
 
 part proofs/marching_order
 
-pub fn add_routes(edit router: http.Router<Text>) {
+pub fn add_routes(edit router: http.Router<Login>) {
   router.with(http.Options { cpu: 2s }, slow => slow.read("GET /parades/:id/order", show_order))
 }
 

@@ -7,10 +7,10 @@ import server/http { Created }
 import server/row
 import server/row_ids { Id }
 import server/verbs { Verbs }
-import ./access { Marshal, Member, Parades }
+import ./access { Login, Marshal, Member, Parades }
 import ./values { Distance, Name, Paging }
 
-pub fn add_routes(edit router: http.Router<Text>) {
+pub fn add_routes(edit router: http.Router<Login>) {
   router.read("GET /parades", list_parades)
   router.change("POST /parades", add_parade)
   router.query("GET /parades/:id", show_parade)

@@ -6,13 +6,13 @@ import server/db { Page, Tx }
 import server/http { Created }
 import server/row_ids { Id }
 import server/verbs { Verbs }
-import ./access { Groups, LeaderOrMarshal, Member, Parades, Requests }
+import ./access { Groups, Login, Member, Parades, Requests }
 import ./groups
 import ./parades
 import ./promises { GroupId, Promise, RequestKind }
 import ./values { Paging }
 
-pub fn add_routes(edit router: http.Router<Text>) {
+pub fn add_routes(edit router: http.Router<Login>) {
   router.query("GET /parades/:id/requests", list_requests)
   router.change("POST /groups/:id/requests", add_request)
   router.query("GET /requests/:id", show_request)
@@ -74,12 +74,7 @@ fn list_requests(
 data NewRequest is Json { kind: RequestKind, other_id: GroupId }
 
 // The insert fails with 403 for a group that the caller doesn't lead.
-fn add_request(
-  user: LeaderOrMarshal,
-  edit tx: Tx,
-  id: Id<Groups>,
-  new: NewRequest,
-) -> Created<Request> {
+fn add_request(user: Member, edit tx: Tx, id: Id<Groups>, new: NewRequest) -> Created<Request> {
   group = groups.find(edit tx, id)
   others = access.groups().where("parade_id = {group.parade_id} and id <> {id}")
   other = tx.one<GroupId>("select id from {others} where id = {new.other_id}")
@@ -104,7 +99,7 @@ fn add_request(
 fn show_request(_: Member, edit tx: Tx, id: Id<Requests>) -> Request { find(edit tx, id) }
 
 // The promises that are left still agree with each other, so nothing has to be judged again.
-fn withdraw(user: LeaderOrMarshal, edit tx: Tx, id: Id<Requests>) {
+fn withdraw(user: Member, edit tx: Tx, id: Id<Requests>) {
   request = find(edit tx, id)
   own = access.own_requests(user)
   if tx.execute_one<Int>("delete from {own} where id = {request.id} returning id") is none {
