@@ -1,21 +1,23 @@
 #!/usr/bin/env python3
 # Parades of 500 groups, which is the most allowed, in the shapes that cost the most.
+import json
 import os
 import random
 import subprocess
 import time
+from concurrent.futures import ThreadPoolExecutor
 
 from service import call, create, read, running
 
 SIZE = 500
 
 
-def full_parade(gap_m, length_m):
+def full_parade(gap_m, length_m, letter="ö"):
     """Every group is a mounted band with the longest name, and the one before it is its own."""
     parade = create("/parades", name="Rosenmontag", gap_m=gap_m, drum_distance_m=1000)
     groups = []
     for n in range(SIZE):
-        entry = dict(name=str(n).rjust(100, "ö"), kind="band", length_m=length_m, since_year=2000 - n)
+        entry = dict(name=str(n).rjust(100, letter), kind="band", length_m=length_m, since_year=2000 - n)
         band = groups[-1] if groups else None
         groups.append(create(f"/parades/{parade}/groups", **entry, has_horses=True, band_id=band))
     return parade, groups
@@ -101,6 +103,22 @@ def a_long_way_back():
     assert accept("a long way back", groups[0], "ahead_of", groups[2])[0] == 200
 
 
+def a_page_of_long_refusals():
+    """Each refusal names nearly every group twice, in a letter that takes six bytes of JSON."""
+    parade, groups = full_parade(gap_m=5, length_m=10, letter="\x01")
+    accept_in_bulk(parade, "ahead_of", "asker.id + 1 = other.id")
+    for rear in groups[-10:]:
+        for front in groups[:10]:
+            request = create(f"/groups/{rear}/requests", kind="ahead_of", other_id=front)
+            assert call("POST", f"/requests/{request}/accept")[0] == 409
+
+    path = f"/parades/{parade}/requests?status=refused"
+    with ThreadPoolExecutor(16) as pool:
+        replies = list(pool.map(lambda _: call("GET", path), range(16)))
+    assert [status for status, _ in replies] == [200] * 16
+    assert len(json.dumps(replies[0][1])) < 10_000_000
+
+
 def a_puzzle():
     """Twenty long blocks, with lone groups that each wait for two of them, hide a clique problem."""
     parade, groups = full_parade(gap_m=5, length_m=10)
@@ -121,4 +139,5 @@ with running():
     one_block()
     a_promise_for_every_pair()
     a_long_way_back()
+    a_page_of_long_refusals()
     a_puzzle()
