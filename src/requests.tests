@@ -1,6 +1,8 @@
 import keys
 import server/scenarios
-import ./scene { add_leader, add_parade, ask, entered, entry, marshal, server_keys, with_server }
+import ./scene {
+  add_leader, add_parade, ask, asked, entered, entry, marshal, server_keys, with_server,
+}
 
 with scenarios, Keys, keys.KeyChecks = server_keys()
 
@@ -56,6 +58,28 @@ test "a group only asks to march directly behind its own band" {
     expect marshal().patch("/groups/{dancers}", `{"band_id":null}`).status() == 409
     expect marshal().delete("/groups/{own}").status() == 204
     expect marshal().get("/parades/1/requests").int_at("items.size") == 0
+  })
+}
+
+data Listed { id: Int }
+data ListedPage is Json { items: List<Listed>, next: Text? }
+
+test "a list of ordinary requests comes in full pages, whatever the limit" {
+  with_server(() => {
+    parade = add_parade()
+    floats = List.filled_by(31, at => entered(parade, entry("Float {at}", "float")))
+    ids = floats[1..].map(float => asked(float, "ahead_of", floats[0]))
+    for limit in 1..=31 {
+      var pages = List<List<Int>>(), after = ""
+      loop {
+        reply = marshal().get("/parades/{parade}/requests?limit={limit}&after={after}")
+        page = json.decode<ListedPage>(reply.body)
+        pages.push(page.items.map(item => item.id))
+        after = page.next else break
+      }
+
+      expect pages == ids.chunks(limit).map(chunk => copy chunk)
+    }
   })
 }
 

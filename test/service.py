@@ -7,9 +7,13 @@ import os
 import socket
 import subprocess
 import time
+from urllib.parse import urlencode
 
 PORT = int(os.environ["PORT"])
 TOKEN = "the-marshals-token-for-tests"
+
+# A reply holds up its core while it's written. The largest is an order with every warning, at 13 MB.
+MAX_REPLY_BYTES = 20_000_000
 
 
 @contextlib.contextmanager
@@ -38,7 +42,9 @@ def call(method, path, body=None, port=PORT):
     with contextlib.closing(http.client.HTTPConnection("127.0.0.1", port, timeout=60)) as connection:
         connection.request(method, path, None if body is None else json.dumps(body), headers)
         response = connection.getresponse()
-        return response.status, json.loads(response.read() or "null")
+        reply = response.read()
+        assert len(reply) <= MAX_REPLY_BYTES, f"{method} {path} sent {len(reply)} bytes"
+        return response.status, json.loads(reply or "null")
 
 
 def create(path, **fields):
@@ -51,3 +57,13 @@ def read(path):
     status, reply = call("GET", path)
     assert status == 200, reply
     return reply
+
+
+def read_list(path, **query):
+    """Follows a list's pages to their end, and returns all of its items."""
+    page = read(f"{path}?{urlencode(query)}")
+    items = page["items"]
+    while "next" in page:
+        page = read(f"{path}?{urlencode({**query, 'after': page['next']})}")
+        items += page["items"]
+    return items
