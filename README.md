@@ -66,6 +66,7 @@ Each takes a bearer token, apart from `GET /healthz`. A member is any leader or 
 | `GET /parades/:id`, `/groups/:id`, `/requests/:id` | member | One of them. A refused request has its `refusal` |
 
 A list has up to `limit` `items`, at most 100. If it has a `next`, pass that as `after` to get more.
+A page of requests may end early if its refusals have very long chains.
 A request that creates a parade, a group, a request or an account can safely be retried with the
 same `Idempotency-Key` header.
 

@@ -2,7 +2,7 @@
 import error
 import json { Json }
 import sql { Row }
-import server/db { Page, Tx }
+import server/db { Page, PageRequest, Tx }
 import server/http { Created }
 import server/row_ids { Id }
 import server/verbs { Verbs }
@@ -68,7 +68,26 @@ fn list_requests(
   var rows = access.requests().where("parade_id = {parade.id}")
   if filter.status is some(status) { rows = rows.where("status = {status}") }
   if filter.group_id is some(group_id) { rows = rows.where("group_id = {group_id}") }
-  tx.page<Request>(rows, "id", paging.page())
+  read_page(edit tx, rows, paging.page())
+}
+
+const requests_per_read = 10
+const links_that_fill_a_page = 1_000
+
+// One refusal can name every group of the parade, and 100 of those would hold up the server. So
+// this reads a few requests at a time, and ends the page early if their chains are long.
+fn read_page(edit tx: Tx, rows: sql.Rows<Requests>, wanted: PageRequest) -> Page<Request> {
+  var page = Page<Request> { items: [], next: copy wanted.after }
+  loop {
+    limit = min(wanted.limit - page.items.size, requests_per_read)
+    more = tx.page<Request>(rows, "id", PageRequest { after: page.next, limit })
+    page.items.extend(more.items)
+    page.next = more.next
+
+    links = page.items.sum(request => request.refusal?.value.conflicts_with.size else 0)
+    is_full = page.items.size == wanted.limit or links >= links_that_fill_a_page
+    if is_full or page.next is none { return page }
+  }
 }
 
 data NewRequest is Json { kind: RequestKind, other_id: GroupId }
