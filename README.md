@@ -89,6 +89,8 @@ requests that were read from the database:
 - On every route, a request is only saved as accepted if some order keeps it along with the accepted
   ones that were read for its parade. It's only saved as refused if none does, and then with a chain
   of accepted requests that rules it out. One that was read as accepted is never declined.
+- An accept never declines. It answers 200 if the request is then accepted, and otherwise 409. That
+  it doesn't just fail, and what its reply's body says, are only tested.
 - Requests that can all be kept still can after a withdrawal, a drop-out or a new group. That the
   SQL makes just those changes is only tested.
 

@@ -1,6 +1,7 @@
 // A marshal accepts or declines the requests, one by one.
 import error
 import json { Json }
+import sql
 import server/db { Tx }
 import server/http
 import server/row_ids { Id }
@@ -61,9 +62,21 @@ pub spec fn is_justified(
 fn accept(marshal: Marshal, edit tx: Tx, id: Id<Requests>) -> http.Response {
   // Unless it's accepted already, it gets one decision, and main.stet claims that this is right.
   claim record.calls.size <= 1
+  claim before record(_, _, _, status, _) { status is :accepted | :refused }
   claim if succeeds {
     any requests.find(_, sought) returned found {
       sought == id and (found.status is :accepted or record(request: found) returned _)
+    }
+  }
+
+  // The marshal is told yes exactly if it's promised, and a refusal isn't rolled back.
+  claim if succeeds {
+    is_promised = (any requests.find(_, _) returned found { found.status is :accepted })
+      or any record(_, _, _, status, _) returned _ { status is :accepted }
+    if is_promised {
+      result.status == 200
+    } else {
+      result.status == 409 and result.is_saved_refusal
     }
   }
 
@@ -108,6 +121,15 @@ fn record(
   status: Status,
   refusal: Refusal? = none,
 ) -> Request {
+  // What's handed to the database is the decision that the other claims are about.
+  claim if succeeds {
+    any Tx.save<Requests, sql.Everyone, Request>(_, _, was, now) returned _ {
+      was == request and now == result
+    }
+  }
+
+  claim if succeeds { result.status == status and result.refusal?.value == refusal }
+
   decided = Request { ..request, status, refusal: refusal.map(why => json.AsText(why)) }
   tx.save(access.decidable_requests(marshal), request, decided)
   decided

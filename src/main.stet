@@ -46,6 +46,12 @@ claim before decisions.record(_, _, request, status, refusal) inside db.change {
   }
 }
 
+// A decision is about a request as that transaction has read it, and never declines a promise.
+claim before decisions.record(_, _, request, status, _) inside db.change {
+  (any requests.find(_, _) returned found { found == request })
+    and not (request.status is :accepted and status is :declined)
+}
+
 fn add_routes(edit router: http.Router<Login>) {
   accounts.add_routes(edit router)
   parades.add_routes(edit router)
