@@ -39,6 +39,19 @@ data MarchingOrder is Json {
 }
 
 fn show_order(_: Member, request: http.Request, id: Id<Parades>) -> MarchingOrder {
+  // The reply is drawn up from just what was read for this parade, and sent as it is.
+  claim before draw_up(parade, by_seniority, promised) {
+    (any parades.find(_, sought) returned found { sought == id and found == parade })
+      and (any groups.by_seniority(_, sought) returned found {
+        sought == id and found == by_seniority
+      })
+      and any requests.accepted(_, sought) returned found { sought == id and found == promised }
+  }
+
+  claim if succeeds {
+    any draw_up(_, _, _) returned drawn { drawn == result }
+  }
+
   (parade, by_seniority, promised) = db.snapshot(tx => {
     (parades.find(edit tx, id), groups.by_seniority(edit tx, id), requests.accepted(edit tx, id))
   })
