@@ -88,6 +88,27 @@ test "the database refuses each kind of contradiction, whichever link comes last
   })
 }
 
+test "a request to follow a band stands in nobody's way until it's accepted" {
+  test_db.connect(connection => with db.Pool = db.new_pool(), db.Db = connection {
+    add_six_bands()
+    for status in ["pending", "declined"] {
+      for wish in [ahead(20, 10), behind(30, 10), behind(10, 20)] {
+        db.transaction(tx => {
+          tx.execute("update parade_group set band_id = 10 where id = 20")
+          tx.execute("""
+            insert into request (parade_id, group_id, kind, other_id)
+            values (1, 20, 'directly_behind', 10)
+            """)
+          tx.execute("update request set status = {status}")
+        })
+
+        expect accept_unjudged(wish)
+        withdraw_all()
+      }
+    }
+  })
+}
+
 test "the database refuses an accepted request exactly when no order keeps it" {
   set_time_limit(120s)
   test_db.connect(connection => with db.Pool = db.new_pool(), db.Db = connection {
