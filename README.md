@@ -112,5 +112,7 @@ statement reads or writes, and they end before a reply is written as JSON.
 - On the running server: who may do what, the words of a refusal, an accept that races a withdrawal,
   a drop-out or a decline, and that requests accepted at the same time can't contradict each other,
   even with crashes or two copies.
+- That a new token ends the last one on every route, even for a call that's still being sent.
 - Parades of 500 groups, with up to 125,000 promises, get their answers within the server's limits.
-  Timed by hand, the slowest took under a second.
+  Timed by hand, most take under a second, and the slowest puzzle of positions about three.
+  Their lists have every request once, even if the refusals name every group.

@@ -129,17 +129,17 @@ def a_page_of_long_refusals():
     assert len(json.dumps(replies[0][1])) < 10_000_000
 
 
-def a_puzzle():
-    """Twenty long blocks, with lone groups that each wait for two of them, hide a clique problem."""
+def a_puzzle(blocks, length, waits):
+    """Equal blocks, with lone groups that each wait for some of them, hide a clique problem."""
     parade, groups = full_parade(gap_m=5, length_m=10)
-    length, lone = 22, groups[440:]
+    lone = groups[blocks * length :]
     in_block = f"asker.id < {lone[0]} and (asker.id - {groups[0]}) % {length} <> 0"
     accept_in_bulk(parade, "directly_behind", f"asker.band_id = other.id and {in_block}")
     rng = random.Random(11)
-    pairs = [(groups[block * length], group) for group in lone for block in rng.sample(range(20), 2)]
-    accept_in_bulk(parade, "ahead_of", f"(asker.id, other.id) in ({str(pairs)[1:-1]})")
+    pairs = [(groups[block * length], group) for group in lone for block in rng.sample(range(blocks), waits)]
+    accept_in_bulk(parade, "ahead_of", f"(asker.id, other.id) in (values {str(pairs)[1:-1]})")
 
-    status, order = timed("a puzzle", "GET", f"/parades/{parade}/order")
+    status, order = timed(f"a puzzle of {blocks} blocks", "GET", f"/parades/{parade}/order")
     assert status == 200 and any("undecided_positions" in place for place in order["groups"])
     assert all(place["position"] in place["possible_positions"] for place in order["groups"])
 
@@ -150,4 +150,5 @@ with running():
     a_promise_for_every_pair()
     a_long_way_back()
     a_page_of_long_refusals()
-    a_puzzle()
+    a_puzzle(blocks=20, length=22, waits=2)
+    a_puzzle(blocks=100, length=3, waits=8)  # Its guesses cost the most.
