@@ -7,8 +7,18 @@ SPEC.md leaves these open. Each has the answer that the program goes by.
   may share a band, and a band may have a band of its own, so a block can have any length.
 - **How does seniority choose?** Of the blocks that are free to go next, the one with the most
   senior group goes. So when a young group is promised a place ahead of an old one, the old one
-  drops back behind it, and may be passed by others. The young one doesn't move up.
+  drops back behind it, and may be passed by others. The young one doesn't move up. One such promise
+  can send the oldest group from first to last. The alternative is to move the young one up to it.
 - **How near is near?** Each parade has its own distance, which is 30 meters unless it's set.
+- **May a group's possible positions be incomplete?** Finding them all is NP-hard, so the search has
+  a limit, which the whole parade shares. If it's reached, each position that wasn't settled is in
+  the group's `undecided_positions`. In trials that took hundreds of groups, with lone ones that
+  each wait for several equal blocks. The alternative is to give just the earliest and the latest.
+- **Should a lock-out end what the account has set up?** It ends only that account's token. Any
+  marshal can issue a token for any account, including the first, and those go on working. So after
+  locking out a marshal who isn't trusted, issue new tokens for all the accounts.
+- **Should a member's calls be limited?** They aren't, since members are trusted. Each change that
+  has an `Idempotency-Key` stores about 800 bytes for a day, so a leader's script could fill a disk.
 
 ## Rules that must always hold
 1. Every group marches exactly once.
@@ -47,8 +57,6 @@ SPEC.md leaves these open. Each has the answer that the program goes by.
 - Horses and drums are measured by the street between their two groups, and exactly
   `drum_distance_m` is near. A group's own drums don't count. A warning never changes the order.
 - Possible positions ignore seniority, and may have holes, since nobody can stand inside a block.
-- Finding them all is NP-hard, so the search has a limit. If it's reached, each position that wasn't
-  settled is in the group's `undecided_positions`. That has taken a parade built as a puzzle.
 
 **Accounts**
 - Every member may read every parade, group and request. Only marshals see the accounts.

@@ -68,7 +68,7 @@ Each takes a bearer token, apart from `GET /healthz`. A member is any leader or 
 A list has up to `limit` `items`, at most 100. If it has a `next`, pass that as `after` to get more.
 A page of requests may end early if its refusals have very long chains.
 A request that creates a parade, a group, a request or an account can safely be retried with the
-same `Idempotency-Key` header.
+same `Idempotency-Key` header, for a day.
 
 ## What's proved, and what's only tested
 **Proved of the order's reply** (`draw_up` in src/marching_order.stet), for the groups and accepted
