@@ -1,24 +1,7 @@
 # Notes
 
 ## Open questions
-SPEC.md leaves these open. Each has the answer that the program goes by.
-
-- **What makes a band a group's own?** The marshal names it in the group's entry. Several groups
-  may share a band, and a band may have a band of its own, so a block can have any length.
-- **How does seniority choose?** Of the blocks that are free to go next, the one with the most
-  senior group goes. So when a young group is promised a place ahead of an old one, the old one
-  drops back behind it, and may be passed by others. The young one doesn't move up. One such promise
-  can send the oldest group from first to last. The alternative is to move the young one up to it.
-- **How near is near?** Each parade has its own distance, which is 30 meters unless it's set.
-- **May a group's possible positions be incomplete?** Finding them all is NP-hard, so the search has
-  a limit, which the whole parade shares. If it's reached, each position that wasn't settled is in
-  the group's `undecided_positions`. In trials that took hundreds of groups, with lone ones that
-  each wait for several equal blocks. The alternative is to give just the earliest and the latest.
-- **Should a lock-out end what the account has set up?** It ends only that account's token. Any
-  marshal can issue a token for any account, including the first, and those go on working. So after
-  locking out a marshal who isn't trusted, issue new tokens for all the accounts.
-- **Should a member's calls be limited?** They aren't, since members are trusted. Each change that
-  has an `Idempotency-Key` stores about 800 bytes for a day, so a leader's script could fill a disk.
+There are none.
 
 ## Rules that must always hold
 1. Every group marches exactly once.
@@ -33,6 +16,9 @@ SPEC.md leaves these open. Each has the answer that the program goes by.
    the position that it has is always among them.
 7. Only a marshal decides a request, and no leader asks or withdraws for another's group.
 8. A token that has ended starts nothing more, even by a call that was still being sent.
+9. No order that keeps every promise puts a group further forward without putting a more senior
+   group further back.
+10. Two groups that no accepted request names march by seniority.
 
 ## Other rules
 **Groups**
@@ -40,6 +26,8 @@ SPEC.md leaves these open. Each has the answer that the program goes by.
 - A name is used once in a parade, whatever its case and the spaces around it.
 - An earlier `since_year` is more senior. In the same year, the group that was entered first is.
 - Riders have horses and bands have drums, and other kinds have neither, unless the entry says so.
+- The marshal names a group's own band in its entry. Several groups may share a band, and a band may
+  have a band of its own, so a block can have any length.
 - A group's own band is another band in its parade, and can't change its kind while it's named so.
 - A group that drops out takes along its requests, and those of others that name it.
 
@@ -52,13 +40,24 @@ SPEC.md leaves these open. Each has the answer that the program goes by.
 - A refusal shows one chain, as it stood then. There may be others, which show once it's broken.
 
 **The order**
+- Of the orders that keep every promise, it's the one with the most senior group furthest forward,
+  then the second most senior, and so on. So a young group that's promised a place ahead of an old
+  one moves up, no further than it must. The sequence of the requests doesn't matter.
+- The most senior group has the first of its possible positions, and a block goes by its most senior
+  group, wherever in the block that stands.
 - It's never frozen, so every change to the groups or the accepted requests shows at once.
 - An assembly point is where the group's front stands, in meters behind the head of the parade.
+- Near is 30 meters, unless the parade sets its own `drum_distance_m`.
 - Horses and drums are measured by the street between their two groups, and exactly
   `drum_distance_m` is near. A group's own drums don't count. A warning never changes the order.
 - Possible positions ignore seniority, and may have holes, since nobody can stand inside a block.
+- They may be incomplete in a very tangled parade, since the whole parade shares one limit on the
+  search. Each position that wasn't settled is then in the group's `undecided_positions`.
 
 **Accounts**
 - Every member may read every parade, group and request. Only marshals see the accounts.
 - An account is locked out by issuing a new token and not handing it over. MARSHAL_TOKEN always
   signs in as the first account, and only ends when that setting is changed.
+- A lock-out ends only that account's token. Any marshal can issue a token for any account,
+  including the first, and those go on working.
+- Members' calls aren't limited.
