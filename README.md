@@ -6,7 +6,7 @@ service gives one marching order that keeps every promise, with each group's ass
 possible positions, and warnings where horses stand near drums. A request that contradicts the
 accepted ones is refused, with the chain that it conflicts with.
 
-NOTES.md has the open questions and the finer rules.
+NOTES.md has the finer rules.
 
 ## Running it
 Postgres 14 or later has to be installed. This builds the server, and runs it at 127.0.0.1:8080 on
@@ -47,6 +47,11 @@ The order is:
      "length_m": 57,
      "warnings": [{"horses_id": 3, "drums_id": 1, "distance_m": 22}]}
 
+Finding every possible position is NP-hard, so that search has a limit, which a very tangled parade
+of hundreds of groups can reach. A group may then also have `undecided_positions`: those that were
+neither found to be possible nor ruled out. A position that's in neither list is impossible. The
+field is left out when all of the group's positions are settled, and the order never depends on it.
+
 ## Routes
 Each takes a bearer token, apart from `GET /healthz`. A member is any leader or marshal.
 
@@ -69,6 +74,14 @@ A list has up to `limit` `items`, at most 100. If it has a `next`, pass that as 
 A page of requests may end early if its refusals have very long chains.
 A request that creates a parade, a group, a request or an account can safely be retried with the
 same `Idempotency-Key` header, for a day.
+
+To lock an account out, issue it a new token and don't hand that over. This ends only that account's
+token. A marshal can issue tokens for any account, so after locking out one who isn't trusted, issue
+new tokens for all the accounts, including the first and any that they added. If they know
+MARSHAL_TOKEN, change that too.
+
+`GET /healthz` says only that the server is running. It says nothing of the database, and still
+answers 200 while that is down.
 
 ## What's proved, and what's only tested
 **Proved of the order's reply** (`draw_up` in src/marching_order.stet), for the groups and accepted
@@ -113,6 +126,7 @@ statement reads or writes, and they end before a reply is written as JSON.
   a drop-out or a decline, and that requests accepted at the same time can't contradict each other,
   even with crashes or two copies.
 - That a new token ends the last one on every route, even for a call that's still being sent.
+  That it ends no other account's, and that `GET /healthz` answers without the database.
 - Parades of 500 groups, with up to 125,000 promises, get their answers within the server's limits.
   Timed by hand, most take under a second, and the slowest puzzle of positions about three.
   Their lists have every request once, even if the refusals name every group.

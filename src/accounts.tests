@@ -28,6 +28,19 @@ test "a new token ends the last one" {
   })
 }
 
+test "a token that a marshal issued outlasts their lock-out, until its own account gets a new one" {
+  with_server(() => {
+    deputy = add_deputy()
+    spare = with_token("spare", deputy.client.post("/accounts/1/token", "").text_at("token"))
+    expect issue_token(deputy.id).status() == 201
+    expect deputy.client.get("/accounts").status() == 401
+    expect spare.get("/accounts").status() == 200
+
+    expect issue_token(1).status() == 201
+    expect spare.get("/accounts").status() == 401
+  })
+}
+
 // The account gets a new token while the call's body is still on its way. Returns both replies.
 fn lock_out_during(account: Account, method: Str, path: Str) -> (Reply, Reply) {
   tasks.all(

@@ -48,3 +48,11 @@ test "on no route can a leader change anything but their own requests" {
   set_time_limit(5m)
   access_test.run(with_server, set_up_leader, [:shared("/*")], read_rows: test_db.rows)
 }
+
+test "the health check says nothing of the database" {
+  with_server(() => {
+    scenarios.set_peer("sql", :down)
+    expect marshal().get("/parades").status() == 503
+    expect scenarios.anonymous().get("/healthz").status() == 200
+  })
+}
