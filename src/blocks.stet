@@ -173,6 +173,17 @@ pub fn Blocks.waits_for(self, promises: [Promise]) -> List<BitSet> {
   waits_for
 }
 
+// For each block, the others that a promise puts behind it.
+pub fn Blocks.holds_up(self, promises: [Promise]) -> List<BitSet> {
+  var holds_up = List.filled_by(@members.size, _ => BitSet.new())
+  for promise in promises {
+    (front, rear) = @ends(promise)
+    if front != rear { holds_up[front].add(rear) }
+  }
+
+  holds_up
+}
+
 pub spec fn Blocks.number(self, group: GroupId) -> Int { @numbers.get(group) else -1 }
 
 pub spec fn Blocks.is_waiting_list(self, waits_for: [BitSet], promises: [Promise]) -> Bool {

@@ -67,7 +67,11 @@ fn draw_up(parade: Parade, by_seniority: [Group], promised: [Promise]) -> Marchi
   )
   claim honors_all(result.groups.map(place => place.group_id), promised)
   claim are_blocks_of(result.blocks, result.groups.map(place => place.group_id), promised)
-  claim follows_seniority(result.blocks, by_seniority.map(group => group.id.value), promised)
+  claim follows_seniority(
+    result.groups.map(place => place.group_id),
+    by_seniority.map(group => group.id.value),
+    promised,
+  )
   claim spares_bystanders(
     result.groups.map(place => place.group_id),
     by_seniority.map(group => group.id.value),

@@ -69,3 +69,110 @@ test "an entry can say who has horses or drums, whatever its kind" {
     expect marshal().get("/parades/1/order").json_at("warnings") == "[]"
   })
 }
+
+// ## How seniority chooses
+
+// In the sequence in which they're entered.
+table Society | title: Str | kind: Str | length_m: Int | since_year: Int {
+  funken      | "Funken"   | "dancers" | 12            | 1823
+  reiter      | "Reiter"   | "riders"  | 15            | 1902
+  wagen       | "Wagen"    | "float"   | 30            | 1950
+  kapelle     | "Kapelle"  | "band"    | 20            | 1990
+  jecken      | "Jecken"   | "dancers" | 8             | 2010
+  paenz       | "Pänz"     | "dancers" | 10            | 2020
+}
+
+fn Society.id(self) -> Int { Int(self) + 1 }
+
+fn with_six_societies(scene: fn()) {
+  with_server(() => {
+    parade = add_parade()
+    for society in Society.all {
+      body = entry(society.title, society.kind, society.length_m, society.since_year)
+      expect entered(parade, body) == society.id()
+    }
+
+    scene()
+  })
+}
+
+// Makes the request and accepts it. Returns its id.
+fn promise(asker: Society, kind: Str, other: Society) -> ignorable Int {
+  id = asked(asker.id(), kind, other.id())
+  expect decide(id, "accept").status() == 200
+  id
+}
+
+// Each group's name and assembly point.
+fn assembly() -> Text {
+  order = marshal().get("/parades/1/order")
+  expect order.int_at("length_m") == 120
+  places = json.decode<List<Place>>(order.json_at("groups"))
+  places.map(place => "{place.name} {place.assembly_point_m}").join(", ")
+}
+
+const undisturbed: Str = "Funken 0, Reiter 17, Wagen 37, Kapelle 72, Jecken 97, Pänz 110"
+
+test "the youngest group moves up to the oldest, and back once it withdraws" {
+  with_six_societies(() => {
+    request = promise(:paenz, "ahead_of", :funken)
+    expect assembly() == "Pänz 0, Funken 15, Reiter 32, Wagen 52, Kapelle 87, Jecken 112"
+    expect marshal().get("/parades/1/order").json_at("groups.1.possible_positions") == "[2,3,4,5,6]"
+
+    expect marshal().delete("/requests/{request}").status() == 204
+    expect assembly() == undisturbed
+  })
+}
+
+test "a group moves up no further than it must" {
+  with_six_societies(() => {
+    promise(:paenz, "ahead_of", :wagen)
+    expect assembly() == "Funken 0, Reiter 17, Pänz 37, Wagen 52, Kapelle 87, Jecken 112"
+  })
+}
+
+test "two groups move up by seniority, whichever was accepted first" {
+  askers = each([Society.paenz, Society.jecken], [Society.jecken, Society.paenz])
+  with_six_societies(() => {
+    for asker in askers { promise(asker, "ahead_of", :funken) }
+    expect assembly() == "Jecken 0, Pänz 13, Funken 28, Reiter 45, Wagen 65, Kapelle 100"
+  })
+}
+
+test "among those ahead of the oldest group, the second oldest stands as far forward as it can" {
+  with_six_societies(() => {
+    promise(:paenz, "ahead_of", :reiter)
+    promise(:reiter, "ahead_of", :funken)
+    promise(:jecken, "ahead_of", :funken)
+    expect assembly() == "Pänz 0, Reiter 15, Jecken 35, Funken 48, Wagen 65, Kapelle 100"
+  })
+}
+
+test "a group moves up ahead of a whole block, and the warnings follow" {
+  with_six_societies(() => {
+    expect marshal().patch("/groups/{Society.funken.id()}", `{"band_id":4}`).status() == 200
+    promise(:funken, "directly_behind", :kapelle)
+    promise(:paenz, "ahead_of", :funken)
+    expect assembly() == "Pänz 0, Kapelle 15, Funken 40, Reiter 57, Wagen 77, Jecken 112"
+
+    order = marshal().get("/parades/1/order")
+    expect order.json_at("blocks") == "[[6],[4,1],[2],[3],[5]]"
+    expect order.json_at("warnings") == `[{"horses_id":2,"drums_id":4,"distance_m":22}]`
+  })
+}
+
+test "of two groups from one year, the one that was entered first stands further forward" {
+  with_six_societies(() => {
+    expect marshal().patch("/groups/{Society.reiter.id()}", `{"since_year":1823}`).status() == 200
+    promise(:jecken, "ahead_of", :reiter)
+    promise(:paenz, "ahead_of", :funken)
+    expect assembly() == "Pänz 0, Funken 15, Jecken 32, Reiter 45, Wagen 65, Kapelle 100"
+  })
+}
+
+test "nobody moves for a promise that seniority already keeps" {
+  with_six_societies(() => {
+    promise(:funken, "ahead_of", :paenz)
+    expect assembly() == undisturbed
+  })
+}

@@ -59,25 +59,15 @@ pub fn valid_orders(groups: [GroupId], promised: [Promise]) -> List<List<GroupId
   all_orders(groups).filter(order => promised.all(promise => is_kept(order, promise)))
 }
 
-// The order that seniority prefers, if there's any.
-pub fn most_senior(
-  orders: [List<GroupId>],
-  by_seniority: [GroupId],
-  promised: [Promise],
-) -> List<GroupId>? {
-  ranks = Map.of(by_seniority, group => (group, block_rank(group, by_seniority, promised)))
-  orders.min_by(order => order.map(group => ranks[group]))
-}
-
-// The rank of the most senior group that this one is tied to, counting itself.
-fn block_rank(group: GroupId, by_seniority: [GroupId], promised: [Promise]) -> Int {
-  var tied = Set.of([group])
-  for _ in by_seniority {
-    for promise in promised {
-      pair = [promise.group_id, promise.other_id]
-      if promise.kind == :directly_behind and pair.any(id => tied.has(id)) { tied.extend(pair) }
-    }
+// Keeps the orders that have the most senior group furthest forward, then those of them that have
+// the second furthest forward, and so on. That leaves one, unless there were none.
+pub fn most_senior(orders: [List<GroupId>], by_seniority: [GroupId]) -> List<GroupId>? {
+  var left = copy orders
+  for group in by_seniority {
+    earliest = left.filter_map(order => order.find(group)).min()
+    left.retain(order => order.find(group) == earliest)
   }
 
-  by_seniority.find_where(id => tied.has(id)) else panic("it's one of them")
+  expect left.size == min(orders.size, 1)
+  left.pop()
 }

@@ -68,7 +68,7 @@ fn Parade.by_seniority(self) -> List<Int> {
 fn Parade.order(self) -> Order {
   promised = @promised()
   valid = model.valid_orders(@by_seniority(), promised)
-  best = model.most_senior(valid, @by_seniority(), promised) else panic("the promises disagree")
+  best = model.most_senior(valid, @by_seniority()) else panic("the promises disagree")
   in_order = @groups.sorted_by(group => best.find(group.id) else panic("an order has every group"))
 
   var order = Order { groups: [], blocks: [], length_m: 0, warnings: @warnings(in_order) }

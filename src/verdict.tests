@@ -4,7 +4,7 @@ import ./model { Wish, ahead, behind, six_groups }
 const groups: List<GroupId> = [1, 2, 3, 4, 5]
 
 test "a wish that fits gets an order" {
-  expect judge(groups, [behind(2, 1)], ahead(5, 2)) == :fits([3, 4, 5, 1, 2])
+  expect judge(groups, [behind(2, 1)], ahead(5, 2)) == :fits([5, 1, 2, 3, 4])
 }
 
 test "a place behind a band is only promised once" {
