@@ -107,7 +107,7 @@ fn draw_up(parade: Parade, by_seniority: [Group], promised: [Promise]) -> Marchi
   order = lined.order
   in_order = order.map(id => copy group_with(by_seniority, id))
   spots = street.assemble(in_order.map(group => group.as_marcher()), parade.gap_m)
-  options = positions.of_each(order, promised)
+  options = positions.of_each(order, by_seniority.map(group => group.id.value), promised)
   proof trial.listing_is_ignored(order, by_seniority.map(group => group.id.value), promised)
 
   places = List.filled_by(order.size, at => Place {

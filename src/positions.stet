@@ -6,6 +6,7 @@
 // A search proposes which go ahead, and a position only counts once a proved trial has reached it.
 import bitset { BitSet }
 import ./blocks { Blocks }
+import ./heads { is_made_of, is_valid_head }
 import ./promises { AnyOrder, GroupId, Promise, can_all_be_kept, is_valid_order, place }
 import ./trial { are_starts_of, can_march_at }
 
@@ -18,17 +19,19 @@ const max_guesses = 200_000
 // Returns each group's positions, in the order of `order`, which has to keep the promises.
 pub fn of_each(
   order: [GroupId],
+  by_seniority: [GroupId],
   promises: [Promise],
   guesses: Size = max_guesses,
 ) -> List<Positions> {
-  proved require is_valid_order(order, order, promises)
+  proved require is_valid_order(order, by_seniority, promises)
   claim result.size == order.size
   claim every at, found in result {
     found.possible.has(at + 1)
       and every position in found.possible { can_march_at(order[at], position, order, promises) }
   }
 
-  joined = blocks.join(order, promises) else panic("the order keeps the promises")
+  searched = search_order(by_seniority, promises)
+  joined = blocks.join(searched, promises) else panic("the order keeps the promises")
   waits_for = joined.waits_for(promises)
   all_blocks = relate_blocks(joined, waits_for)
 
@@ -69,6 +72,28 @@ pub fn of_each(
   of_groups
 }
 
+// The order in which the search meets the groups: of the blocks that wait for no other, the one
+// with the most senior group is next. It decides which positions are settled within the limit, and
+// in a tangled parade the marching order itself tends to settle fewer.
+fn search_order(by_seniority: [GroupId], promises: [Promise]) -> List<GroupId> {
+  proved require can_all_be_kept(by_seniority, promises)
+  claim is_valid_order(result, by_seniority, promises)
+
+  joined = blocks.join(by_seniority, promises) else panic("the promises can all be kept")
+  waits_for = joined.waits_for(promises)
+
+  // A block is listed once for each of its groups.
+  ranked = by_seniority.map(group => joined.number_of(group))
+  var order = List<GroupId>(), placed = BitSet.new()
+  while ranked.find_where(block => not placed.has(block) and placed.has_all(waits_for[block]))
+      is some(next) {
+    order.extend(joined.members[ranked[next]])
+    placed.add(ranked[next])
+  }
+
+  order
+}
+
 fn Positions.further_back(self, offset: Size) -> Positions {
   Positions {
     possible: @possible.map(position => position + offset),
@@ -76,7 +101,7 @@ fn Positions.further_back(self, offset: Size) -> Positions {
   }
 }
 
-// A set holds groups by their index in the marching order, and always holds whole blocks.
+// A set holds groups by their index in the search order, and always holds whole blocks.
 type Block {
   start: Size,
   size: Size,
@@ -84,7 +109,7 @@ type Block {
   and_behind: BitSet,  // this block, and all that has to march behind it
 }
 
-// The blocks are in marching order, so each comes after all that have to be ahead of it.
+// The blocks are in search order, so each comes after all that have to be ahead of it.
 fn relate_blocks(joined: Blocks, waits_for: [BitSet]) -> List<Block> {
   var related = List<Block>(), start = 0
   for members in joined.members {

@@ -2,7 +2,7 @@ import random
 import ./model { Wish, ahead, behind, six_groups }
 
 fn possible(order: [GroupId], promised: [Promise]) -> List<List<Int>> {
-  found = of_each(order, promised)
+  found = of_each(order, order, promised)
   expect found.all(positions => positions.undecided.is_empty())
   found.map(positions => copy positions.possible)
 }
@@ -94,8 +94,9 @@ test "a search that runs out of guesses says what it didn't settle, and nothing 
   var rng = random.new(11), undecided = 0
   for round in 0..100 {
     tangle = random_tangle(edit rng)
-    exact = possible(tangle.order(), tangle.promises())
-    for at, found in of_each(tangle.order(), tangle.promises(), guesses: round % 10) {
+    (order, promised) = (tangle.order(), tangle.promises())
+    exact = possible(order, promised)
+    for at, found in of_each(order, order, promised, guesses: round % 10) {
       expect found.possible == exact[at].filter(position => not found.undecided.has(position))
       undecided += found.undecided.size
     }

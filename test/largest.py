@@ -129,7 +129,7 @@ def a_page_of_long_refusals():
     assert len(json.dumps(replies[0][1])) < 10_000_000
 
 
-def a_puzzle(blocks, length, waits):
+def a_puzzle(blocks, length, waits, positions_found):
     """Equal blocks, with lone groups that each wait for some of them, hide a clique problem."""
     parade, groups = full_parade(gap_m=5, length_m=10)
     lone = groups[blocks * length :]
@@ -143,6 +143,9 @@ def a_puzzle(blocks, length, waits):
     assert status == 200 and any("undecided_positions" in place for place in order["groups"])
     assert all(place["position"] in place["possible_positions"] for place in order["groups"])
 
+    # How far the search gets depends on its guesses, and no change should cost a parade positions.
+    assert sum(len(place["possible_positions"]) for place in order["groups"]) >= positions_found
+
 
 with running():
     pairs_with_every_warning()
@@ -150,5 +153,5 @@ with running():
     a_promise_for_every_pair()
     a_long_way_back()
     a_page_of_long_refusals()
-    a_puzzle(blocks=20, length=22, waits=2)
-    a_puzzle(blocks=100, length=3, waits=8)  # Its guesses cost the most.
+    a_puzzle(blocks=20, length=22, waits=2, positions_found=49_560)
+    a_puzzle(blocks=100, length=3, waits=8, positions_found=145_064)  # Its guesses cost the most.
