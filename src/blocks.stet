@@ -175,8 +175,12 @@ pub fn Blocks.waits_for(self, promises: [Promise]) -> List<BitSet> {
 
 // For each block, the others that a promise puts behind it.
 pub fn Blocks.holds_up(self, promises: [Promise]) -> List<BitSet> {
+  claim @is_holding_list(result, promises)
+
   var holds_up = List.filled_by(@members.size, _ => BitSet.new())
-  for promise in promises {
+  for at, promise in promises {
+    invariant @is_holding_list(holds_up, promises[..at])
+
     (front, rear) = @ends(promise)
     if front != rear { holds_up[front].add(rear) }
   }
@@ -190,6 +194,17 @@ pub spec fn Blocks.is_waiting_list(self, waits_for: [BitSet], promises: [Promise
   waits_for.size == @members.size and every rear in 0..waits_for.size {
     every front: Int {
       waits_for[rear].has(front)
+        == (front != rear and any promise in promises {
+          @number(promise.front()) == front and @number(promise.rear()) == rear
+        })
+    }
+  }
+}
+
+pub spec fn Blocks.is_holding_list(self, holds_up: [BitSet], promises: [Promise]) -> Bool {
+  holds_up.size == @members.size and every front in 0..holds_up.size {
+    every rear: Int {
+      holds_up[front].has(rear)
         == (front != rear and any promise in promises {
           @number(promise.front()) == front and @number(promise.rear()) == rear
         })

@@ -1,10 +1,13 @@
 // Puts the groups in one marching order.
 import bitset { BitSet }
 import ./blocks { Blocks, is_block }
+import ./heads { is_made_of }
 import ./promises {
-  AnyOrder, GroupId, Promise, can_all_be_kept, has_each_once, is_marching_order, is_valid_order,
-  place,
+  AnyOrder, GroupId, Promise, can_all_be_kept, has_each_once, has_no_repeats, honors,
+  is_marching_order, is_valid_order, place,
 }
+
+part proofs/lineup
 
 // The same groups twice, from the head of the parade to its tail.
 pub data Lineup { order: List<GroupId>, blocks: List<List<GroupId>> }
@@ -71,6 +74,7 @@ pub fn line_up(by_seniority: [GroupId], promises: [Promise]) -> Lineup? {
 
   // This is what notices blocks that wait for each other, or a promise that's broken inside one.
   if not is_marching_order(lined.order, by_seniority, promises) { return none }
+  proof seniority_spares_bystanders(lined.order, by_seniority, promises)
   lined
 }
 
@@ -87,14 +91,34 @@ fn order_blocks(by_seniority: [GroupId], promises: [Promise]) -> Lineup? {
   joined = try blocks.join(by_seniority, promises)
   holds_up = joined.holds_up(promises)
   ranked = rank_blocks(joined, by_seniority)
+  spec agree = can_all_be_kept(by_seniority, promises)
+  prove if agree {
+    every number, block in joined.members { by_seniority.has(block[0]) and ranked.has(number) }
+  }
 
   var tail = List<GroupId>(), pieces = List<List<GroupId>>(), placed = BitSet.new()
   while ranked.find_last_where(block => not placed.has(block) and placed.has_all(holds_up[block]))
       is some(last) {
+    invariant if agree { is_made_of(tail, placed, joined) }
+    invariant if agree { are_blocks_of(pieces, tail, promises) }
+    invariant if agree { is_fair_tail(tail, by_seniority, promises) }
+
     block = joined.members[ranked[last]]
+    prove if agree { is_fair_tail(block + tail, by_seniority, promises) } by {
+      holding_up_means(tail, placed, joined, holds_up, by_seniority, promises)
+      junior_block_goes_last(block, tail, placed, joined, by_seniority, promises)
+    }
+
     tail = block + tail
     pieces.insert(0, block)
     placed.add(ranked[last])
+  }
+
+  prove if agree {
+    is_valid_order(tail, by_seniority, promises) and follows_seniority(tail, by_seniority, promises)
+  } by {
+    holding_up_means(tail, placed, joined, holds_up, by_seniority, promises)
+    tail_is_complete(tail, placed, joined, by_seniority, promises)
   }
 
   Lineup { order: tail, blocks: pieces }
@@ -102,7 +126,20 @@ fn order_blocks(by_seniority: [GroupId], promises: [Promise]) -> Lineup? {
 
 // The blocks' numbers, most senior first. A block goes by its most senior group.
 fn rank_blocks(joined: Blocks, by_seniority: [GroupId]) -> List<Int> {
+  claim is_ranked(result, joined.members, by_seniority)
+  claim every number, block in joined.members {
+    result.has(number) == (rank(block, by_seniority) < by_seniority.size)
+  }
+
   var ranked = List<Int>()
-  for group in by_seniority { ranked.push_unique(joined.number_of(group)) }
+  for at, group in by_seniority {
+    invariant is_ranked(ranked, joined.members, by_seniority)
+    invariant every number, block in joined.members {
+      ranked.has(number) == (rank(block, by_seniority) < at)
+    }
+
+    ranked.push_unique(joined.number_of(group))
+  }
+
   ranked
 }

@@ -87,10 +87,18 @@ fn search_order(by_seniority: [GroupId], promises: [Promise]) -> List<GroupId> {
   var order = List<GroupId>(), placed = BitSet.new()
   while ranked.find_where(block => not placed.has(block) and placed.has_all(waits_for[block]))
       is some(next) {
-    order.extend(joined.members[ranked[next]])
+    invariant is_made_of(order, placed, joined) and is_valid_head(order, by_seniority, promises)
+
+    block = joined.members[ranked[next]]
+    proof heads.waiting_means(order, placed, joined, waits_for, by_seniority, promises)
+    proof heads.free_block_may_follow(order, block, by_seniority, promises)
+    order.extend(block)
     placed.add(ranked[next])
   }
 
+  prove every number, block in joined.members { by_seniority.has(block[0]) and ranked.has(number) }
+  proof heads.waiting_means(order, placed, joined, waits_for, by_seniority, promises)
+  proof heads.some_block_is_free(order, joined.members, by_seniority, promises)
   order
 }
 
