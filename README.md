@@ -6,7 +6,9 @@ service gives one marching order that keeps every promise, with each group's ass
 possible positions, and warnings where horses stand near drums. A request that contradicts the
 accepted ones is refused, with the chain that it conflicts with.
 
-NOTES.md has the finer rules.
+Seniority makes the free choices. The most senior group stands as far forward as the promises allow,
+then the second most senior, and so on. So a young group that's promised a place ahead of an old one
+moves up to it. NOTES.md has the finer rules.
 
 ## Running it
 Postgres 14 or later has to be installed. This builds the server, and runs it at 127.0.0.1:8080 on
@@ -88,8 +90,11 @@ answers 200 while that is down.
 requests that were read from the database:
 - It has every group exactly once, and honors every accepted request.
 - Its blocks are that order, cut wherever no request ties a group to the one directly ahead.
-- Of the blocks that are free to go next, the one with the most senior group goes. Two groups that
-  no accepted request names march by seniority. Sorting the groups by their years is only tested.
+- No order that keeps every promise puts a group further forward without putting a more senior group
+  further back. Only one order is like that, whatever the sequence of the requests. Sorting the
+  groups by their years, and within a year by their entry, is only tested.
+- Two groups that no accepted request names march by seniority, and the most senior group has the
+  first of its possible positions.
 - Each assembly point is the lengths of the groups ahead plus a gap for each, so no two groups stand
   closer than the gap. The parade is as long as its groups and the gaps between them.
 - There's a warning, with its distance, wherever one group's horses are too near another's drums,

@@ -78,6 +78,29 @@ pub fn line_up(by_seniority: [GroupId], promises: [Promise]) -> Lineup? {
   lined
 }
 
+// The order doesn't depend on the sequence in which the promises were made.
+pub proof fn sequence_is_ignored(
+  by_seniority: [GroupId],
+  promises: [Promise],
+  shuffled: [Promise],
+) {
+  require is_permutation(promises, shuffled)
+  claim if line_up(by_seniority, promises) returns one
+      and line_up(by_seniority, shuffled) returns other {
+    one?.order == other?.order
+  }
+
+  prove every order: AnyOrder {
+    is_valid_order(order.groups, by_seniority, promises)
+      == is_valid_order(order.groups, by_seniority, shuffled)
+  }
+
+  if line_up(by_seniority, promises) returns some(a)
+      and line_up(by_seniority, shuffled) returns some(b) {
+    only_one_is_fairest(a.order, b.order, by_seniority, promises)
+  }
+}
+
 // Fills the parade from its tail. Of the blocks that no other is still waiting for, the most junior
 // always goes last. Going from the head would let others pass a senior block while it waits.
 fn order_blocks(by_seniority: [GroupId], promises: [Promise]) -> Lineup? {

@@ -102,6 +102,13 @@ fn draw_up(parade: Parade, by_seniority: [Group], promised: [Promise]) -> Marchi
     }
   }
 
+  // The most senior group is never shown a possible position that's better than its own.
+  claim every place in result.groups {
+    if place.group_id == by_seniority.first()?.id.value {
+      every position in place.possible_positions { place.position <= position }
+    }
+  }
+
   lined = lineup.line_up(by_seniority.map(group => group.id.value), promised)
     else panic("each promise was judged against the others")
   order = lined.order

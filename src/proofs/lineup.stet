@@ -342,6 +342,26 @@ proof fn tail_is_complete(
   }
 }
 
+proof fn only_one_is_fairest(
+  a: [GroupId],
+  b: [GroupId],
+  by_seniority: [GroupId],
+  promises: [Promise],
+) {
+  require is_valid_order(a, by_seniority, promises), follows_seniority(a, by_seniority, promises)
+  require is_valid_order(b, by_seniority, promises), follows_seniority(b, by_seniority, promises)
+  claim a == b
+
+  prove is_as_fair(a, AnyOrder { groups: b }.groups, by_seniority)
+  prove is_as_fair(b, AnyOrder { groups: a }.groups, by_seniority)
+  prove by_seniority.find_where(group => place(a, group) != place(b, group)) is none
+  prove every at, group in a { place(b, group) == at }
+  prove every at, group in b { place(a, group) == at }
+
+  pigeonhole(a, id => id, b)
+  pigeonhole(b, id => id, a)
+}
+
 // If the junior one were ahead, the two could swap, and no group senior to both would move.
 proof fn seniority_spares_bystanders(
   order: [GroupId],
