@@ -156,7 +156,6 @@ fn rank_blocks(joined: Blocks, by_seniority: [GroupId]) -> List<Int> {
 
   var ranked = List<Int>()
   for at, group in by_seniority {
-    invariant is_ranked(ranked, joined.members, by_seniority)
     invariant every number, block in joined.members {
       ranked.has(number) == (rank(block, by_seniority) < at)
     }

@@ -56,11 +56,6 @@ pub fn of_each(
   var of_groups = List<Positions>()
   for at, group in order {
     invariant of_groups.size == at
-    invariant every done, found in of_groups {
-      found.possible.has(done + 1) and every position in found.possible {
-        can_march_at(order[done], position, order, promises)
-      }
-    }
 
     number = joined.number_of(group)
     offset = joined.members[number].find(group) else panic("a group is in its block")

@@ -1,7 +1,6 @@
 // Why always sending the most junior free block to the back follows seniority. Take any valid order
 // that ends with the tail so far, and move that block back until it meets the tail. Every promise
-// is still kept, only that block loses places, and one of the groups that gain is senior to all of
-// it.
+// is still kept, only that block loses places, and a group that's senior to all of it gains.
 part of lineup
 
 // Whatever valid order you take, one that ends with this tail is at least as fair.
@@ -98,15 +97,11 @@ proof fn last_block_may_precede(
   spec block = joined.members[joined.number(last)]
   prove block.has(last)
   block_is_a_slice(block, order, groups, promises)
-  prove place(order, last) == head.size - 1
-  prove every group in order { tail.has(group) == (place(order, group) >= head.size) }
   prove every promise in promises {
     order.has(promise.front())
       and order.has(promise.rear())
       and place(order, promise.front()) < place(order, promise.rear())
   }
-
-  prove may_precede(block, tail, promises)
 }
 
 proof fn block_is_a_slice(
@@ -155,28 +150,6 @@ proof fn places_after_moving(order: [GroupId], from: Int, to: Int, end: Int) {
         at - (to - from)
       }
   }
-
-  prove moved.size == order.size
-  prove every at in 0..order.size {
-    moved[at]
-      == order[
-        if at < from or at >= end {
-          at
-        } else if at < from + end - to {
-          at + to - from
-        } else {
-          at - (end - to)
-        }
-      ]
-  }
-
-  prove has_no_repeats(moved)
-  prove every at in 0..order.size {
-    order[at]
-      == moved[
-        if at < from or at >= end { at } else if at < to { at + end - to } else { at - (to - from) }
-      ]
-  }
 }
 
 // The rival is the block that the head ends with. If it's another, the block moves back past it.
@@ -205,8 +178,6 @@ proof fn moving_back_is_fair(
   spec to = from + block.size
   block_is_a_slice(block, order, by_seniority, promises)
   prove order[from..to] == block by { blocks.stands_together(block, order, by_seniority, promises) }
-  prove order[to - 1] == block[block.size - 1]
-  prove to <= head.size
 
   spec moved = moved_back(order, from, to, head.size)
   places_after_moving(order, from, to, head.size)
@@ -225,9 +196,7 @@ proof fn moving_back_is_fair(
     spec senior = by_seniority[rank(rival, by_seniority)]
     block_is_a_slice(rival, order, by_seniority, promises)
     prove rival.has(senior) and order.has(senior) and not tail.has(senior)
-    prove not rival.has(order[to - 1]) and place(order, order[to - 1]) == to - 1
     prove to <= place(order, senior) < head.size
-    prove place(moved, senior) < place(order, senior)
     prove every at, group in by_seniority {
       if place(order, group) < place(moved, group) {
         block.has(group) and by_seniority[..at].has(senior)
@@ -279,8 +248,6 @@ proof fn junior_block_goes_last(
       can_match(block + tail, head.groups + tail, by_seniority, promises)
     }
   } by {
-    prove head.groups.size > 0
-    prove splits_no_block(tail, promises)
     last_block_may_precede(head.groups, tail, placed, joined, by_seniority, promises)
     spec last = head.groups[head.groups.size - 1]
     spec rival = joined.members[joined.number(last)]
@@ -353,13 +320,8 @@ proof fn only_one_is_fairest(
   claim a == b
 
   prove is_as_fair(a, AnyOrder { groups: b }.groups, by_seniority)
-  prove is_as_fair(b, AnyOrder { groups: a }.groups, by_seniority)
   prove by_seniority.find_where(group => place(a, group) != place(b, group)) is none
   prove every at, group in a { place(b, group) == at }
-  prove every at, group in b { place(a, group) == at }
-
-  pigeonhole(a, id => id, b)
-  pigeonhole(b, id => id, a)
 }
 
 // If the junior one were ahead, the two could swap, and no group senior to both would move.
@@ -380,8 +342,10 @@ proof fn seniority_spares_bystanders(
     }
   } by {
     bystanders_can_swap(by_seniority[senior], by_seniority[junior], order, by_seniority, promises)
+
+    // This is the order that would be fairer.
     spec other = AnyOrder { groups: swapped(order, by_seniority[senior], by_seniority[junior]) }
-    prove is_as_fair(order, other.groups, by_seniority)
+    prove is_as_fair(order, other.groups, by_seniority)  // But none is.
   }
 }
 
