@@ -134,4 +134,5 @@ statement reads or writes, and they end before a reply is written as JSON.
   That it ends no other account's, and that `GET /healthz` answers without the database.
 - Parades of 500 groups, with up to 125,000 promises, get their answers within the server's limits.
   Timed by hand, most take under a second, and the slowest puzzle of positions about three.
-  Their lists have every request once, even if the refusals name every group.
+  One's order is compared with a second model's, and two puzzles must keep their count of positions.
+  The lists have every request once, even if the refusals name every group.

@@ -101,8 +101,8 @@ pub proof fn sequence_is_ignored(
   }
 }
 
-// Fills the parade from its tail. Of the blocks that no other is still waiting for, the most junior
-// always goes last. Going from the head would let others pass a senior block while it waits.
+// Fills the parade from its tail. Of the blocks that needn't be ahead of any that's left, the most
+// junior goes last. Filling it from the head would let others pass a senior block while it waits.
 fn order_blocks(by_seniority: [GroupId], promises: [Promise]) -> Lineup? {
   claim if can_all_be_kept(by_seniority, promises) {
     result is some(lined)
