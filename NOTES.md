@@ -18,7 +18,14 @@ There are none.
 8. A token that has ended starts nothing more, even by a call that was still being sent.
 9. No order that keeps every promise puts a group further forward without putting a more senior
    group further back.
-10. Two groups that no accepted request names march by seniority.
+10. Two groups that no accepted request names march by seniority. Here and in rule 9, an edition
+    that's published with `keep_sequence` has the sequence of the one before in place of seniority.
+11. An edition never changes once it's published, whatever happens to its groups, requests or parade.
+12. When it's published, an edition has every group exactly once, honors every accepted request, and
+    has exact assembly points and warnings.
+13. An edition is never said to stand if following it would leave a group out, break a promise, put
+    two groups closer than the gap, or bring horses near drums without a warning.
+14. A parade's editions are numbered from 1, with none skipped or repeated.
 
 ## Other rules
 **Groups**
@@ -45,7 +52,7 @@ There are none.
   one moves up, no further than it must. The sequence of the requests doesn't matter.
 - The most senior group has the first of its possible positions, and a block goes by its most senior
   group, wherever in the block that stands.
-- It's never frozen, so every change to the groups or the accepted requests shows at once.
+- Publishing doesn't freeze it, so every change to the groups or the accepted requests shows at once.
 - An assembly point is where the group's front stands, in meters behind the head of the parade.
 - Near is 30 meters, unless the parade sets its own `drum_distance_m`.
 - Horses and drums are measured by the street between their two groups, and exactly
@@ -53,6 +60,17 @@ There are none.
 - Possible positions ignore seniority, and may have holes, since nobody can stand inside a block.
 - They may be incomplete in a very tangled parade, since the whole parade shares one limit on the
   search. Each position that wasn't settled is then in the group's `undecided_positions`.
+
+**Editions**
+- A parade whose groups have all dropped out gets `no_groups`, and its latest edition stands.
+- A new name or length makes a new edition possible, but isn't among its `changes` unless a group
+  moves. A new name doesn't stop an edition from standing.
+- A group that drops out and is entered again is a new group, even under the same name.
+- `keep_sequence` yields to the accepted requests, as seniority does, and isn't remembered.
+- `new_warnings` are sorted by where the horses stand among the remaining groups, and then the drums.
+- A warning of one group's horses and another's drums doesn't cover the same two the other way round.
+- A warning that's no longer needed doesn't stop an edition from standing.
+- A parade that doesn't exist gets a plain 404, and not `not_published`.
 
 **Accounts**
 - Every member may read every parade, group and request. Only marshals see the accounts.
