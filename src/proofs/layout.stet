@@ -1,5 +1,5 @@
-// Why what's proved of the street's warnings holds for the reply too.
-part of marching_order
+// Why what's proved of the street's warnings holds for a layout too.
+part of layout
 
 spec fn stands_on(place: Place, spot: Spot, entered: [Group]) -> Bool {
   place.group_id == spot.marcher.id
