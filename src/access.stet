@@ -8,7 +8,7 @@ import sql { Row }
 import server/auth
 import server/db { Tx }
 import server/http { MaybeStaff, Staff }
-import server/row_ids
+import server/row_ids { Id }
 import server/tables
 import server/verbs
 
@@ -144,3 +144,12 @@ pub fn own_requests(user: Member) -> sql.Writable<Requests, sql.Everyone> {
 }
 
 pub fn decidable_requests(_: Marshal) -> sql.Writable<Requests, sql.Everyone> { Requests.rows() }
+
+pub type Editions {}
+Editions is tables.Shared { name = "edition" }
+
+pub fn editions_of(parade_id: Id<Parades>) -> sql.Rows<Editions> {
+  Editions.rows().where("parade_id = {parade_id}").read_only()
+}
+
+pub fn publishable_editions(_: Marshal) -> sql.Writable<Editions, sql.Everyone> { Editions.rows() }

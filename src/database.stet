@@ -145,5 +145,31 @@ pub Migrations is db.Schema {
           from block)
         """,
     ),
+
+    // An edition has its own copy of all that it shows, and refers to no group or request. Its JSON
+    // is kept as text, since no statement looks inside and it can have 250,000 warnings.
+    db.step(
+      "create_edition",
+      """
+        create table edition (
+          parade_id bigint not null references parade,
+          number bigint not null,
+          published_at timestamptz not null default now(),
+          layout text not null,
+          changes text not null,
+          primary key (parade_id, number))
+        """,
+    ),
+    db_rules.on_insert(
+      "editions_are_consecutive",
+      "edition",
+      """
+        new.number = 1 or exists (
+          select 1 from edition earlier
+          where earlier.parade_id = new.parade_id and earlier.number = new.number - 1)
+        """,
+    ),
+    db_rules.on_update("edition_never_changes", "edition", "false"),
+    db_rules.on_delete("edition_is_never_deleted", "edition", "false"),
   ]
 }

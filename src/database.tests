@@ -127,3 +127,28 @@ test "the database refuses an accepted request exactly when no order keeps it" {
     }
   })
 }
+
+fn add_edition(number: Int) {
+  db.transaction(
+    tx => tx.execute(
+      "insert into edition (parade_id, number, layout, changes) values (1, {number}, '', '')"
+    )
+  )
+}
+
+test "an edition can't be changed or deleted, and no number can be skipped or repeated" {
+  test_db.connect(connection => with db.Pool = db.new_pool(), db.Db = connection {
+    add_six_bands()
+    for number in [1, 2] { add_edition(number) }
+    for number in [0, 2, 4] { expect add_edition(number) fails error.Error { .. } }
+    expect db.transaction(tx => tx.execute("update edition set changes = '[]'")) fails error.Error {
+      status: 500,
+      ..,
+    }
+
+    expect db.transaction(
+      tx => tx.execute("delete from edition where number = 2")
+    ) fails error.Error { status: 500, .. }
+    expect db.all<Int>("select number from edition where changes = '' order by number") == [1, 2]
+  })
+}

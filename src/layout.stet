@@ -16,6 +16,9 @@ pub data Place is Json {
 }
 
 pub data Layout { groups: List<Place>, length_m: Int, warnings: List<Warning> }
+pub Layout is Json { is_saved = true }
+
+pub fn Layout.sequence(self) -> List<GroupId> { @groups.map(place => place.group_id) }
 
 pub fn lay_out(parade: Parade, entered: [Group], order: [GroupId]) -> Layout {
   spec has_unique_ids = entered.all_distinct(group => group.id.value)

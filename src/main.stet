@@ -12,6 +12,7 @@ import ./access { Login, Role }
 import ./accounts
 import ./database
 import ./decisions
+import ./editions
 import ./groups
 import ./marching_order
 import ./parades
@@ -23,6 +24,7 @@ claim never uses Db.write except [
   accounts.add_account,
   accounts.replace_token,
   decisions.record,
+  editions.record,
   groups.add_group,
   groups.change_group,
   groups.remove_group,
@@ -59,6 +61,7 @@ fn add_routes(edit router: http.Router<Login>) {
   requests.add_routes(edit router)
   decisions.add_routes(edit router)
   marching_order.add_routes(edit router)
+  editions.add_routes(edit router)
   router.health("/healthz", () => true)
 }
 

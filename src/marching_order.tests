@@ -3,6 +3,7 @@ import server/scenarios { anonymous }
 import ./scene {
   add_leader, add_parade, asked, decide, entered, entry, marshal, server_keys, with_server,
 }
+import ./societies { Society, promise, with_six_societies }
 
 with scenarios, Keys, keys.KeyChecks = server_keys()
 
@@ -71,37 +72,6 @@ test "an entry can say who has horses or drums, whatever its kind" {
 }
 
 // ## How seniority chooses
-
-// In the sequence in which they're entered.
-table Society | title: Str | kind: Str | length_m: Int | since_year: Int {
-  funken      | "Funken"   | "dancers" | 12            | 1823
-  reiter      | "Reiter"   | "riders"  | 15            | 1902
-  wagen       | "Wagen"    | "float"   | 30            | 1950
-  kapelle     | "Kapelle"  | "band"    | 20            | 1990
-  jecken      | "Jecken"   | "dancers" | 8             | 2010
-  paenz       | "Pänz"     | "dancers" | 10            | 2020
-}
-
-fn Society.id(self) -> Int { Int(self) + 1 }
-
-fn with_six_societies(scene: fn()) {
-  with_server(() => {
-    parade = add_parade()
-    for society in Society.all {
-      body = entry(society.title, society.kind, society.length_m, society.since_year)
-      expect entered(parade, body) == society.id()
-    }
-
-    scene()
-  })
-}
-
-// Makes the request and accepts it. Returns its id.
-fn promise(asker: Society, kind: Str, other: Society) -> ignorable Int {
-  id = asked(asker.id(), kind, other.id())
-  expect decide(id, "accept").status() == 200
-  id
-}
 
 // Each group's name and assembly point.
 fn assembly() -> Text {

@@ -70,3 +70,7 @@ pub fn asked(group_id: Int, kind: Str, other_id: Int) -> Int {
 pub fn decide(request_id: Int, decision: Str) -> Reply {
   marshal().post("/requests/{request_id}/{decision}", "")
 }
+
+pub fn publish_order(parade_id: Int = 1, body: Str = `{}`) -> Reply {
+  marshal().post("/parades/{parade_id}/editions", body)
+}

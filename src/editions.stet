@@ -1,0 +1,132 @@
+// A marshal publishes the order as it is at one moment, and that edition never changes.
+import error
+import format { Flat }
+import json { Json }
+import sql { Row }
+import server/db { Page, Tx }
+import server/http { Created }
+import server/row_ids { Id }
+import server/verbs { Verbs }
+import ./access { Login, Marshal, Member, Parades }
+import ./groups { Group }
+import ./layout { Layout }
+import ./lineup
+import ./moves { Move }
+import ./parades { Parade }
+import ./promises { Promise }
+import ./requests
+import ./values { Paging }
+
+pub fn add_routes(edit router: http.Router<Login>) {
+  router.query("GET /parades/:id/editions", list_editions)
+  router.with(http.Options { cpu: 2s }, slow => {
+    slow.query("GET /parades/:id/editions/:number", show_edition)
+
+    // `change` wouldn't keep a reply of over 1 MiB for a repeat, so this reads the edition again.
+    slow.change_then("POST /parades/:id/editions", publish, show_new_edition)
+  })
+}
+
+pub data Edition is Json {
+  number: Int,
+  published_at: Moment,
+  layout: Flat<Layout>,
+  changes: List<Move>,
+}
+
+data StoredEdition is Row {
+  number: Int,
+  published_at: Moment,
+  layout: json.AsText<Layout>,
+  changes: json.AsText<List<Move>>,
+}
+
+fn find(edit tx: Tx, parade_id: Id<Parades>, number: Int) -> Edition? {
+  stored = try tx.one<StoredEdition>(
+    "select * from {access.editions_of(parade_id)} where number = {number}"
+  )
+  Edition {
+    number: stored.number,
+    published_at: stored.published_at,
+    layout: Flat(stored.layout.value),
+    changes: stored.changes.value,
+  }
+}
+
+pub fn latest(edit tx: Tx, parade_id: Id<Parades>) -> Edition? {
+  number = try tx.one<Int>(
+    "select number from {access.editions_of(parade_id)} order by number desc limit 1"
+  )
+  find(edit tx, parade_id, number)
+}
+
+// ## Reading
+
+data Heading is Json, Row { number: Int, published_at: Moment }
+
+fn list_editions(_: Member, edit tx: Tx, id: Id<Parades>, paging: Paging) -> Page<Heading> {
+  parade = parades.find(edit tx, id)
+  tx.page<Heading>(access.editions_of(parade.id), "number", paging.page())
+}
+
+fn show_edition(_: Member, edit tx: Tx, id: Id<Parades>, number: Int) -> Edition {
+  error.found(find(edit tx, id, number))
+}
+
+// ## Publishing
+
+data NewEdition is Json {}
+
+// What an idempotency key remembers.
+data Receipt { parade_id: Id<Parades>, number: Int }
+Receipt is Json { is_saved = true }
+
+// The transaction is serializable, so of two marshals who publish at once, one is run again and
+// then sees the other's edition.
+fn publish(
+  marshal: Marshal,
+  edit tx: Tx,
+  id: Id<Parades>,
+  _new: NewEdition,
+) -> http.Noted<db.NoNote, Receipt> {
+  parade = parades.find(edit tx, id)
+  by_seniority = groups.by_seniority(edit tx, id)
+  if by_seniority.is_empty() {
+    fail error.conflict("The parade has no groups to publish.", code: "no_groups")
+  }
+
+  last = latest(edit tx, id)
+  before = last?.layout.value else Layout { groups: [], length_m: 0, warnings: [] }
+  after = draft(parade, by_seniority, requests.accepted(edit tx, id))
+  if after.groups == before.groups and after.warnings == before.warnings {
+    fail error.conflict("The latest edition already has this order.", code: "unchanged")
+  }
+
+  number = (last?.number else 0) + 1
+  record(marshal, edit tx, id, number, after, moves.between(before.groups, after.groups))
+  http.Noted { note: (), reply: Receipt { parade_id: id, number } }
+}
+
+fn show_new_edition(_: Marshal, edit tx: Tx, receipt: Receipt) -> Created<Edition>? {
+  Created(try find(edit tx, receipt.parade_id, receipt.number))
+}
+
+fn draft(parade: Parade, by_seniority: [Group], promised: [Promise]) -> Layout {
+  lined = lineup.line_up(by_seniority.map(group => group.id.value), promised)
+    else panic("each promise was judged against the others")
+  layout.lay_out(parade, by_seniority, lined.order)
+}
+
+fn record(
+  marshal: Marshal,
+  edit tx: Tx,
+  parade_id: Id<Parades>,
+  number: Int,
+  drafted: Layout,
+  changes: List<Move>,
+) {
+  tx.execute("""
+    insert into {access.publishable_editions(marshal)} (parade_id, number, layout, changes)
+    values ({parade_id}, {number}, {json.AsText(drafted)}, {json.AsText(changes)})
+    """)
+}

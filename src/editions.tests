@@ -1,0 +1,112 @@
+import keys
+import server/scenarios { Reply, anonymous, kill, start }
+import ./scene { add_leader, add_parade, entered, entry, marshal, publish_order, server_keys }
+import ./societies {
+  Society, change_entry, change_settings, drop_out, with_first_edition, with_six_societies,
+}
+
+with scenarios, Keys, keys.KeyChecks = server_keys()
+
+// Each group's name and assembly point.
+fn assembly(edition: Reply) -> Text {
+  places = json.decode<Layout>(edition.body).groups
+  places.map(place => "{place.name} {place.assembly_point_m}").join(", ")
+}
+
+fn changes(edition: Reply) -> List<Move> { json.decode<List<Move>>(edition.json_at("changes")) }
+fn refusal(reply: Reply) -> Text { "{reply.status()} {reply.text_at("code")}" }
+
+const first_assembly: Str = "Funken 0, Reiter 17, Wagen 37, Kapelle 72, Jecken 97, Pänz 110"
+
+test "a marshal publishes the order, and any member reads it" {
+  with_six_societies(() => {
+    ann = add_leader("ann").client
+    expect ann.post("/parades/1/editions", `{}`).status() == 403
+
+    first = publish_order()
+    expect first.status() == 201 and first.int_at("number") == 1
+    published_at = first.text_at("published_at")
+    expect published_at.starts_with("2027-03-01T09:00:") and published_at.ends_with("Z")
+    expect assembly(first) == first_assembly
+    expect first.json_at("groups.1")
+      == `{"position":2,"group_id":2,"name":"Reiter","assembly_point_m":17,"length_m":15}`
+    expect first.int_at("length_m") == 120 and first.json_at("warnings") == "[]"
+    expect changes(first).size == 6 and not first.body.contains(`"was"`)
+
+    expect ann.get("/parades/1/editions/1").body == first.body
+    expect anonymous().get("/parades/1/editions/1").status() == 401
+  })
+}
+
+test "a repeat under its key gets the same edition, and without it is refused as unchanged" {
+  with_six_societies(() => {
+    keyed = marshal().with_header("idempotency-key", "k")
+    first = keyed.post("/parades/1/editions", `{}`)
+    expect keyed.post("/parades/1/editions", `{}`).body == first.body
+    expect refusal(publish_order()) == "409 unchanged"
+
+    // It's the same even once one of its groups has gone, and another edition has followed.
+    drop_out(:jecken)
+    expect publish_order().int_at("number") == 2
+    repeat = keyed.post("/parades/1/editions", `{}`)
+    expect repeat.status() == 201 and repeat.body == first.body
+  })
+}
+
+test "each parade numbers its own editions, and needs a group for one" {
+  with_first_edition(() => {
+    other = add_parade()
+    expect refusal(publish_order(other)) == "409 no_groups"
+    expect marshal().get("/parades/{other}/editions").json_at("items") == "[]"
+    expect marshal().get("/parades/{other}/editions/1").status() == 404
+    _ = entered(other, entry("Next year's", "float"))
+    expect publish_order(other).int_at("number") == 1
+
+    for society in Society.all { drop_out(society) }
+    expect refusal(publish_order()) == "409 no_groups"
+    expect publish_order(99).status() == 404
+    expect marshal().get("/parades/99/editions").status() == 404
+  })
+}
+
+test "an edition outlasts a drop-out, a new name and a restart, and the next says who moved" {
+  with_six_societies(() => {
+    first = publish_order()
+    drop_out(:jecken)
+    change_entry(:funken, `{"name":"Rote Funken"}`)
+    kill()
+    start([])
+    expect marshal().get("/parades/1/editions/1").body == first.body
+
+    scenarios.wait(2h)
+    second = publish_order()
+    expect second.text_at("published_at").starts_with("2027-03-01T11:00:")
+    expect assembly(second) == "Rote Funken 0, Reiter 17, Wagen 37, Kapelle 72, Pänz 97"
+    expect second.int_at("length_m") == 107 and changes(second).size == 2
+    expect second.json_at("changes.0")
+      == `{"group_id":5,"was":{"position":5,"assembly_point_m":97}}`
+    expect second.json_at("changes.1")
+      == `{"group_id":6,"was":{"position":6,"assembly_point_m":110},`
+        + `"now":{"position":5,"assembly_point_m":97}}`
+
+    headings = [first, second].map(edition => json.decode<Heading>(edition.body))
+    expect headings.map(heading => heading.number) == [1, 2]
+    expect marshal().get("/parades/1/editions").json_at("items") == json.encode(headings)
+    for number in ["3", "0", "-1", "9999999999", "latest"] {
+      expect marshal().get("/parades/1/editions/{number}").status() == 404
+    }
+  })
+}
+
+test "a new name, length or warning is worth an edition, though nobody moves" {
+  with_first_edition(() => {
+    change_entry(:funken, `{"name":"Rote Funken"}`)
+    expect changes(publish_order()) == []
+    change_entry(:paenz, `{"length_m":50}`)
+    expect changes(publish_order()) == []
+    change_settings(`{"drum_distance_m":40}`)
+    expect changes(publish_order()) == []
+    change_settings(`{"drum_distance_m":41}`)
+    expect refusal(publish_order()) == "409 unchanged"
+  })
+}
