@@ -13,7 +13,7 @@ import ./layout { Layout }
 import ./lineup
 import ./moves { Move }
 import ./parades { Parade }
-import ./promises { Promise }
+import ./promises { GroupId, Promise }
 import ./requests
 import ./values { Paging }
 
@@ -75,7 +75,7 @@ fn show_edition(_: Member, edit tx: Tx, id: Id<Parades>, number: Int) -> Edition
 
 // ## Publishing
 
-data NewEdition is Json {}
+data NewEdition is Json { keep_sequence: Bool = false }
 
 // What an idempotency key remembers.
 data Receipt { parade_id: Id<Parades>, number: Int }
@@ -87,7 +87,7 @@ fn publish(
   marshal: Marshal,
   edit tx: Tx,
   id: Id<Parades>,
-  _new: NewEdition,
+  new: NewEdition,
 ) -> http.Noted<db.NoNote, Receipt> {
   parade = parades.find(edit tx, id)
   by_seniority = groups.by_seniority(edit tx, id)
@@ -97,7 +97,8 @@ fn publish(
 
   last = latest(edit tx, id)
   before = last?.layout.value else Layout { groups: [], length_m: 0, warnings: [] }
-  after = draft(parade, by_seniority, requests.accepted(edit tx, id))
+  kept = if new.keep_sequence { before.sequence() } else { [] }
+  after = draft(parade, by_seniority, requests.accepted(edit tx, id), kept)
   if after.groups == before.groups and after.warnings == before.warnings {
     fail error.conflict("The latest edition already has this order.", code: "unchanged")
   }
@@ -111,10 +112,15 @@ fn show_new_edition(_: Marshal, edit tx: Tx, receipt: Receipt) -> Created<Editio
   Created(try find(edit tx, receipt.parade_id, receipt.number))
 }
 
-fn draft(parade: Parade, by_seniority: [Group], promised: [Promise]) -> Layout {
-  lined = lineup.line_up(by_seniority.map(group => group.id.value), promised)
-    else panic("each promise was judged against the others")
+fn draft(parade: Parade, by_seniority: [Group], promised: [Promise], kept: [GroupId]) -> Layout {
+  ranked = rank(by_seniority.map(group => group.id.value), kept)
+  lined = lineup.line_up(ranked, promised) else panic("each promise was judged against the others")
   layout.lay_out(parade, by_seniority, lined.order)
+}
+
+// The kept sequence takes the place of seniority, and the groups that it lacks rank after it.
+fn rank(by_seniority: [GroupId], kept: [GroupId]) -> List<GroupId> {
+  kept.filter(id => by_seniority.has(id)) + by_seniority.filter(id => not kept.has(id))
 }
 
 fn record(

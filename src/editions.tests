@@ -1,8 +1,11 @@
 import keys
 import server/scenarios { Reply, anonymous, kill, start }
-import ./scene { add_leader, add_parade, entered, entry, marshal, publish_order, server_keys }
+import ./scene {
+  add_leader, add_parade, asked, decide, entered, entry, marshal, publish_order, server_keys,
+}
 import ./societies {
-  Society, change_entry, change_settings, drop_out, with_first_edition, with_six_societies,
+  Society, change_entry, change_settings, drop_out, promise, enter_garde, with_first_edition,
+  with_six_societies,
 }
 
 with scenarios, Keys, keys.KeyChecks = server_keys()
@@ -16,14 +19,16 @@ fn assembly(edition: Reply) -> Text {
 fn changes(edition: Reply) -> List<Move> { json.decode<List<Move>>(edition.json_at("changes")) }
 fn refusal(reply: Reply) -> Text { "{reply.status()} {reply.text_at("code")}" }
 
+const keep_sequence: Str = `{"keep_sequence":true}`
 const first_assembly: Str = "Funken 0, Reiter 17, Wagen 37, Kapelle 72, Jecken 97, Pänz 110"
 
 test "a marshal publishes the order, and any member reads it" {
+  body = each(`{}`, keep_sequence)
   with_six_societies(() => {
     ann = add_leader("ann").client
     expect ann.post("/parades/1/editions", `{}`).status() == 403
 
-    first = publish_order()
+    first = publish_order(body: body)
     expect first.status() == 201 and first.int_at("number") == 1
     published_at = first.text_at("published_at")
     expect published_at.starts_with("2027-03-01T09:00:") and published_at.ends_with("Z")
@@ -108,5 +113,52 @@ test "a new name, length or warning is worth an edition, though nobody moves" {
     expect changes(publish_order()) == []
     change_settings(`{"drum_distance_m":41}`)
     expect refusal(publish_order()) == "409 unchanged"
+  })
+}
+
+// ## Keeping the sequence
+
+test "a late entry goes last in a kept sequence, and by its seniority in the next edition" {
+  with_first_edition(() => {
+    garde = enter_garde()
+    second = publish_order(body: keep_sequence)
+    expect assembly(second) == "{first_assembly}, Garde 125"
+    expect second.json_at("changes")
+      == `[{"group_id":7,"now":{"position":7,"assembly_point_m":125}}]`
+    expect marshal().get("/parades/1/order").int_at("groups.0.group_id") == garde
+
+    third = publish_order()
+    expect third.int_at("number") == 3 and changes(third).size == 7
+    expect assembly(third)
+      == "Garde 0, Funken 15, Reiter 32, Wagen 52, Kapelle 87, Jecken 112, Pänz 125"
+  })
+}
+
+test "a kept sequence yields to a promise, and stays so once that's withdrawn" {
+  with_first_edition(() => {
+    garde = enter_garde()
+    request = asked(garde, "ahead_of", Society.jecken.id())
+    expect decide(request, "accept").status() == 200
+    second = publish_order(body: keep_sequence)
+    expect assembly(second)
+      == "Funken 0, Reiter 17, Wagen 37, Kapelle 72, Garde 97, Jecken 112, Pänz 125"
+    expect changes(second).map(move => move.group_id)
+      == [Society.jecken.id(), Society.paenz.id(), garde]
+
+    expect marshal().delete("/requests/{request}").status() == 204
+    expect refusal(publish_order(body: keep_sequence)) == "409 unchanged"
+  })
+}
+
+test "a kept sequence closes its holes, and ranks its newcomers by seniority" {
+  with_first_edition(() => {
+    _ = entered(1, entry("Neue", "float", 10, 2026))
+    _ = enter_garde()
+    drop_out(:wagen)
+    change_entry(:paenz, `{"since_year":1700}`)
+    second = publish_order(body: keep_sequence)
+    expect assembly(second)
+      == "Funken 0, Reiter 17, Kapelle 37, Jecken 62, Pänz 75, Garde 90, Neue 105"
+    expect second.json_at("warnings") == `[{"horses_id":2,"drums_id":4,"distance_m":5}]`
   })
 }

@@ -33,6 +33,9 @@ pub fn promise(asker: Society, kind: Str, other: Society) -> ignorable Int {
   id
 }
 
+// They're older than any of the six.
+pub fn enter_garde() -> Int { entered(1, entry("Garde", "dancers", 10, 1800)) }
+
 pub fn drop_out(society: Society) {
   expect marshal().delete("/groups/{society.id()}").status() == 204
 }
