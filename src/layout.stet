@@ -54,7 +54,7 @@ pub fn lay_out(parade: Parade, entered: [Group], order: [GroupId]) -> Layout {
   Layout { groups: places, length_m: spots.last()?.rear_m else 0, warnings }
 }
 
-fn group_with(entered: [Group], id: GroupId) -> read Group {
+pub fn group_with(entered: [Group], id: GroupId) -> read Group {
   entered.first_where(group => group.id.value == id) else panic("the order only has these groups")
 }
 

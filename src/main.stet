@@ -17,6 +17,7 @@ import ./groups
 import ./marching_order
 import ./parades
 import ./requests
+import ./standing
 
 // Only these functions write. Before you add one, see that it keeps the accepted requests in
 // agreement (src/changes.stet).
@@ -62,6 +63,7 @@ fn add_routes(edit router: http.Router<Login>) {
   decisions.add_routes(edit router)
   marching_order.add_routes(edit router)
   editions.add_routes(edit router)
+  standing.add_routes(edit router)
   router.health("/healthz", () => true)
 }
 

@@ -84,7 +84,7 @@ pub fn is_marching_order(order: [GroupId], groups: [GroupId], promises: [Promise
     and promises.all(promise => keeps(order, promise))
 }
 
-fn keeps(order: [GroupId], promise: Promise) -> Bool {
+pub fn keeps(order: [GroupId], promise: Promise) -> Bool {
   claim result == honors(order, promise)
 
   front = order.find(promise.front()) else return false

@@ -1,0 +1,146 @@
+import keys
+import server/scenarios { anonymous, kill, start }
+import ./scene { add_leader, asked, decide, entered, entry, marshal, publish_order, server_keys }
+import ./societies {
+  Society, change_entry, change_settings, drop_out, enter_garde, promise, with_first_edition,
+  with_six_societies,
+}
+
+with scenarios, Keys, keys.KeyChecks = server_keys()
+
+// Whether the first parade's edition stands, and each list that isn't empty.
+fn findings() -> Text {
+  reply = marshal().get("/parades/1/published")
+  var text: Text = if reply.json_at("stands") == "true" { "stands" } else { "falls" }
+  for list in ["dropped_out", "unplaced", "broken_requests", "too_long", "new_warnings"] {
+    if reply.json_at(list) != "[]" { text.add(", {list} {reply.json_at(list)}") }
+  }
+
+  text
+}
+
+fn reiter_near_kapelle(distance_m: Int) -> Text {
+  json.encode([
+    Warning { horses_id: Society.reiter.id(), drums_id: Society.kapelle.id(), distance_m },
+  ])
+}
+
+test "once the order is published, any member gets the whole edition, and it stands" {
+  with_six_societies(() => {
+    ann = add_leader("ann").client
+    early = ann.get("/parades/1/published")
+    expect early.status() == 404 and early.text_at("code") == "not_published"
+
+    first = publish_order()
+    expect ann.get("/parades/1/published").json_at("edition") == first.body
+    expect findings() == "stands"
+    expect anonymous().get("/parades/1/published").status() == 401
+    unknown = ann.get("/parades/99/published")
+    expect unknown.status() == 404 and not unknown.contains("not_published")
+  })
+}
+
+test "a new promise is broken until the group in between drops out" {
+  with_first_edition(() => {
+    request = promise(:paenz, "directly_behind", :kapelle)
+    expect findings() == "falls, broken_requests [{request}]"
+    drop_out(:jecken)
+    expect findings() == "stands, dropped_out [5]"
+  })
+}
+
+test "an edition stands after a drop-out, a new name and a restart" {
+  with_first_edition(() => {
+    drop_out(:jecken)
+    change_entry(:funken, `{"name":"Rote Funken"}`)
+    kill()
+    start([])
+    expect findings() == "stands, dropped_out [5]"
+  })
+}
+
+test "a hole that closes can bring horses near drums" {
+  with_first_edition(() => {
+    drop_out(:wagen)
+    expect findings() == "falls, dropped_out [3], new_warnings {reiter_near_kapelle(5)}"
+  })
+}
+
+test "a late entry is unplaced until the next edition, which stands against seniority" {
+  with_first_edition(() => {
+    garde = enter_garde()
+    expect findings() == "falls, unplaced [{garde}]"
+    expect publish_order(body: `{"keep_sequence":true}`).status() == 201
+    expect findings() == "stands"
+  })
+}
+
+test "a promise that names an unplaced group is broken, and withdrawing one breaks nothing" {
+  with_first_edition(() => {
+    garde = enter_garde()
+    request = asked(garde, "ahead_of", Society.jecken.id())
+    expect findings() == "falls, unplaced [{garde}]"
+    expect decide(request, "accept").status() == 200
+    expect findings() == "falls, unplaced [{garde}], broken_requests [{request}]"
+
+    expect publish_order(body: `{"keep_sequence":true}`).status() == 201
+    expect marshal().delete("/requests/{request}").status() == 204
+    expect findings() == "stands"
+  })
+}
+
+test "a group may grow up to the gap before the next remaining group" {
+  with_first_edition(() => {
+    change_entry(:paenz, `{"length_m":50}`)
+    expect findings() == "stands"
+    change_entry(:kapelle, `{"length_m":33}`)
+    expect findings() == "falls, too_long [4]"
+    drop_out(:jecken)
+    expect findings() == "stands, dropped_out [5]"
+    change_entry(:kapelle, `{"length_m":34}`)
+    expect findings() == "falls, dropped_out [5], too_long [4]"
+  })
+}
+
+test "a wider gap makes all but the last group too long" {
+  with_first_edition(() => {
+    change_settings(`{"gap_m":6}`)
+    expect findings() == "falls, too_long [1,2,3,4,5]"
+  })
+}
+
+test "a warning is new unless the edition gave it, at that distance or less" {
+  with_first_edition(() => {
+    change_settings(`{"drum_distance_m":40}`)
+    expect findings() == "falls, new_warnings {reiter_near_kapelle(40)}"
+    second = publish_order()
+    expect second.json_at("warnings") == reiter_near_kapelle(40)
+      and second.json_at("changes") == "[]"
+    expect findings() == "stands"
+
+    change_entry(:wagen, `{"length_m":29}`)
+    expect findings() == "falls, new_warnings {reiter_near_kapelle(39)}"
+    change_entry(:wagen, `{"length_m":31}`)
+    change_settings(`{"drum_distance_m":41}`)
+    expect findings() == "falls, too_long [3]"
+  })
+}
+
+test "a warning doesn't cover the same two groups the other way round" {
+  with_six_societies(() => {
+    change_settings(`{"drum_distance_m":40}`)
+    expect publish_order().json_at("warnings") == reiter_near_kapelle(40)
+    change_entry(:reiter, `{"has_drums":true}`)
+    change_entry(:kapelle, `{"has_horses":true}`)
+    expect findings() == `falls, new_warnings [{"horses_id":4,"drums_id":2,"distance_m":40}]`
+  })
+}
+
+test "an edition stands when all have dropped out, and a group that returns is a new one" {
+  with_first_edition(() => {
+    for society in Society.all { drop_out(society) }
+    expect findings() == "stands, dropped_out [1,2,3,4,5,6]"
+    again = entered(1, entry("Funken", "dancers", 12, 1823))
+    expect findings() == "falls, dropped_out [1,2,3,4,5,6], unplaced [{again}]"
+  })
+}
