@@ -1,7 +1,9 @@
 import keys
+import tasks
 import server/scenarios { Reply, anonymous, kill, start }
 import ./scene {
-  add_leader, add_parade, asked, decide, entered, entry, marshal, publish_order, server_keys,
+  add_deputy, add_leader, add_parade, asked, decide, entered, entry, marshal, publish_order,
+  server_keys,
 }
 import ./societies {
   Society, change_entry, change_settings, drop_out, promise, enter_garde, with_first_edition,
@@ -160,5 +162,52 @@ test "a kept sequence closes its holes, and ranks its newcomers by seniority" {
     expect assembly(second)
       == "Funken 0, Reiter 17, Kapelle 37, Jecken 62, Pänz 75, Garde 90, Neue 105"
     expect second.json_at("warnings") == `[{"horses_id":2,"drums_id":4,"distance_m":5}]`
+  })
+}
+
+// ## At the same time
+
+fn numbers() -> List<Int> {
+  listed = marshal().get("/parades/1/editions").json_at("items")
+  json.decode<List<Heading>>(listed).map(heading => heading.number)
+}
+
+test "of two marshals who publish at once, the second is told that it's unchanged" {
+  set_time_limit(120s)
+  body = each(`{}`, keep_sequence)
+  with_first_edition(() => {
+    _ = enter_garde()
+    marshals = [marshal(), add_deputy().client]
+    replies = simulate(
+      only: [],
+      () => tasks.map_index(2, at => marshals[at].post("/parades/1/editions", body)),
+    )
+    refused = replies.filter(reply => reply.status() != 201)
+    expect refused.map(reply => refusal(reply)) == ["409 unchanged"]
+    expect numbers() == [1, 2]
+  })
+}
+
+test "an edition that races an accept either keeps the promise or doesn't stand" {
+  set_time_limit(120s)
+  with_six_societies(() => {
+    request = asked(Society.paenz.id(), "ahead_of", Society.funken.id())
+    (edition, decision) =
+      simulate(only: [], () => tasks.all(() => publish_order(), () => decide(request, "accept")))
+    expect edition.status() == 201 and decision.status() == 200
+    is_kept = edition.text_at("groups.0.name") == "Pänz"
+    expect marshal().get("/parades/1/published").json_at("stands") == "{is_kept}"
+  })
+}
+
+test "whatever fails, a retry under the same key ends with one whole edition" {
+  set_time_limit(5m)
+  with_six_societies(() => {
+    keyed = marshal().with_header("idempotency-key", "k")
+    first = simulate(() => keyed.post("/parades/1/editions", `{}`))
+    retry = keyed.post("/parades/1/editions", `{}`)
+    expect retry.status() == 201 and assembly(retry) == first_assembly
+    if first.end is :status(201) { expect first.body == retry.body }
+    expect numbers() == [1]
   })
 }

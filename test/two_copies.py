@@ -1,5 +1,6 @@
 #!/usr/bin/env python3
 # Two copies of the server share a database, and a circle of requests is accepted on both at once.
+# Then both publish at once.
 from concurrent.futures import ThreadPoolExecutor
 
 from service import PORT, call, create, read, running
@@ -32,10 +33,21 @@ def accept_circle_at_once():
     return parade, groups[last + 1 :] + groups[: last + 1]
 
 
+def publish_at_once(parade):
+    with ThreadPoolExecutor(SIZE) as pool:
+        replies = list(pool.map(lambda n: call("POST", f"/parades/{parade}/editions", {}, PORT + n % 2), range(SIZE)))
+    [edition] = [reply for status, reply in replies if status == 201]
+    assert [reply["code"] for status, reply in replies if status == 409] == ["unchanged"] * (SIZE - 1), replies
+    return edition
+
+
 with running(), running(PORT + 1):
     expected = [accept_circle_at_once() for _ in range(20)]
+    editions = {parade: publish_at_once(parade) for parade, _ in expected}
 
-# Both copies have been killed, and every promise still holds.
+# Both copies have been killed, and every promise and edition still holds.
 with running():
     for parade, order in expected:
         assert [place["group_id"] for place in read(f"/parades/{parade}/order")["groups"]] == order
+        published = read(f"/parades/{parade}/published")
+        assert published["edition"] == editions[parade] and published["stands"]
