@@ -7,7 +7,7 @@ import subprocess
 import time
 from concurrent.futures import ThreadPoolExecutor
 
-from service import call, create, read, read_list, running
+from service import MAX_REPLY_BYTES, call, create, read, read_list, running
 
 SIZE = 500
 
@@ -35,9 +35,9 @@ def accept_in_bulk(parade, kind, condition):
     subprocess.run(["psql", "-q", os.environ["DATABASE_URL"], "-c", statement], check=True)
 
 
-def timed(label, method, path):
+def timed(label, method, path, **options):
     started = time.monotonic()
-    status, reply = call(method, path)
+    status, reply = call(method, path, **options)
     print(f"{label}: {status} in {time.monotonic() - started:.2f} s")
     return status, reply
 
@@ -52,6 +52,17 @@ def order_of(label, parade):
     assert status == 200, order
     assert not any("undecided_positions" in place for place in order["groups"])
     return order
+
+
+def check_edition(label, parade, order, key=None):
+    """Publishes the order, and returns the edition, which has to show the same and to stand."""
+    status, edition = timed(f"{label}, published", "POST", f"/parades/{parade}/editions", body={}, key=key)
+    assert status == 201, edition
+    fields = ["position", "group_id", "name", "assembly_point_m", "length_m"]
+    assert edition["groups"] == [{field: place[field] for field in fields} for place in order["groups"]]
+    assert (edition["length_m"], edition["warnings"]) == (order["length_m"], order["warnings"])
+    assert read(f"/parades/{parade}/published")["stands"]
+    return edition
 
 
 def pairs_with_every_warning():
@@ -76,6 +87,7 @@ def one_block():
 
     order = order_of("one block", parade)
     assert order["blocks"] == [groups] and order["length_m"] == 999_000
+    check_edition("one block", parade, order)
 
     accept_in_bulk(parade, "ahead_of", f"{groups[0]} < asker.id and asker.id < other.id")
     assert accept("a block full of promises", groups[0], "ahead_of", groups[-1])[0] == 200
@@ -93,6 +105,29 @@ def a_promise_for_every_pair():
     assert all(place["possible_positions"] == [place["position"]] for place in order["groups"])
     assert len(read(f"/parades/{parade}/requests?status=refused")["items"]) == 1
     assert timed("a group drops out", "DELETE", f"/groups/{groups[0]}")[0] == 204
+
+
+def editions_with_every_warning_and_promise():
+    parade, groups = full_parade(gap_m=1, length_m=1, letter="\x01")
+    accept_in_bulk(parade, "ahead_of", "asker.id < other.id")
+    editions = f"/parades/{parade}/editions"
+    first = check_edition("everything", parade, order_of("everything", parade), key="first")
+    assert len(first["warnings"]) == SIZE * (SIZE - 1)
+
+    # Without a gap, every pair is nearer than it was warned of.
+    assert call("PATCH", f"/parades/{parade}", dict(gap_m=0))[0] == 200
+    path = f"/parades/{parade}/published"
+    status, published = timed("every warning is new", "GET", path, max_bytes=2 * MAX_REPLY_BYTES)
+    assert status == 200 and published["edition"] == first and not published["stands"]
+
+    with ThreadPoolExecutor(4) as pool:
+        replies = list(pool.map(lambda _: call("POST", editions, dict(keep_sequence=True)), range(4)))
+    [second] = [reply for status, reply in replies if status == 201]
+    assert [reply["code"] for status, reply in replies if status == 409] == ["unchanged"] * 3
+    assert second["warnings"] == published["new_warnings"] and len(second["changes"]) == SIZE - 1
+
+    assert call("POST", editions, {}, key="first") == (201, first)
+    assert read(f"{editions}/1") == first
 
 
 def by_seniority(blocks, ahead_of):
@@ -175,12 +210,14 @@ def a_puzzle(blocks, length, waits, positions_found):
 
     # How far the search gets depends on its guesses, and no change should cost a parade positions.
     assert sum(len(place["possible_positions"]) for place in order["groups"]) >= positions_found
+    check_edition("the puzzle", parade, order)
 
 
 with running():
     pairs_with_every_warning()
     one_block()
     a_promise_for_every_pair()
+    editions_with_every_warning_and_promise()
     young_groups_move_up()
     a_long_way_back()
     a_page_of_long_refusals()

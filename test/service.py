@@ -12,7 +12,8 @@ from urllib.parse import urlencode
 PORT = int(os.environ["PORT"])
 TOKEN = "the-marshals-token-for-tests"
 
-# A reply holds up its core while it's written. The largest is an order with every warning, at 13 MB.
+# A reply holds up its core while it's written. An order or an edition with every warning is 13 MB.
+# Only `published` can have each warning twice.
 MAX_REPLY_BYTES = 20_000_000
 
 
@@ -36,14 +37,16 @@ def is_listening(port):
         return probe.connect_ex(("127.0.0.1", port)) == 0
 
 
-def call(method, path, body=None, port=PORT):
+def call(method, path, body=None, port=PORT, key=None, max_bytes=MAX_REPLY_BYTES):
     """Calls as the marshal, and returns the response's status and its JSON body."""
     headers = {"Content-Type": "application/json", "Authorization": f"Bearer {TOKEN}"}
+    if key:
+        headers["Idempotency-Key"] = key
     with contextlib.closing(http.client.HTTPConnection("127.0.0.1", port, timeout=60)) as connection:
         connection.request(method, path, None if body is None else json.dumps(body), headers)
         response = connection.getresponse()
         reply = response.read()
-        assert len(reply) <= MAX_REPLY_BYTES, f"{method} {path} sent {len(reply)} bytes"
+        assert len(reply) <= max_bytes, f"{method} {path} sent {len(reply)} bytes"
         return response.status, json.loads(reply or "null")
 
 
