@@ -6,7 +6,9 @@ import random
 import server/scenarios { kill, start }
 import ./model
 import ./promises { Promise, RequestKind }
-import ./scene { add_parade, ask, decide, entered, entry, marshal, server_keys, with_server }
+import ./scene {
+  add_parade, ask, decide, entered, entry, marshal, publish_order, server_keys, with_server,
+}
 
 with scenarios, Keys, keys.KeyChecks = server_keys()
 
@@ -31,6 +33,7 @@ data Parade {
   drum_distance_m: Int = 30,
   groups: List<Group> = [],
   requests: List<Request> = [],
+  editions: List<Edition> = [],
   names_used: Int = 0,
 }
 
@@ -65,10 +68,10 @@ fn Parade.by_seniority(self) -> List<Int> {
   @groups.sorted_by(group => (group.since_year, group.id)).map(group => group.id)
 }
 
-fn Parade.order(self) -> Order {
+fn Parade.order(self, ranked: [Int]) -> Order {
   promised = @promised()
   valid = model.valid_orders(@by_seniority(), promised)
-  best = model.most_senior(valid, @by_seniority()) else panic("the promises disagree")
+  best = model.most_senior(valid, ranked) else panic("the promises disagree")
   in_order = @groups.sorted_by(group => best.find(group.id) else panic("an order has every group"))
 
   var order = Order { groups: [], blocks: [], length_m: 0, warnings: @warnings(in_order) }
@@ -118,7 +121,119 @@ fn Parade.warnings(self, in_order: [Group]) -> List<Warning> {
 fn Parade.expect_on_server(self) {
   listed = marshal().get("/parades/{@id}/requests").json_at("items")
   expect json.decode<List<Request>>(listed) == @requests
-  expect json.decode<Order>(marshal().get("/parades/{@id}/order").body) == @order()
+  expect json.decode<Order>(marshal().get("/parades/{@id}/order").body) == @order(@by_seniority())
+
+  published = marshal().get("/parades/{@id}/published")
+  if @editions.last() is some(edition) {
+    expect json.decode<Standing>(published.body) == @standing(edition)
+  } else {
+    expect published.text_at("code") == "not_published"
+  }
+}
+
+// ## What it should publish
+
+data FixedPlace { position: Int, group_id: Int, assembly_point_m: Int, length_m: Int }
+data Whereabouts { position: Int, assembly_point_m: Int }
+data Move { group_id: Int, was: Whereabouts?, now: Whereabouts? }
+
+data Edition is Json {
+  number: Int,
+  groups: List<FixedPlace>,
+  length_m: Int,
+  warnings: List<Warning>,
+  changes: List<Move>,
+}
+
+data Standing is Json {
+  edition: Edition,
+  dropped_out: List<Int>,
+  unplaced: List<Int>,
+  broken_requests: List<Int>,
+  too_long: List<Int>,
+  new_warnings: List<Warning>,
+  stands: Bool,
+}
+
+fn whereabouts(places: [FixedPlace], id: Int) -> Whereabouts? {
+  place = try places.first_where(each => each.group_id == id)
+  Whereabouts { position: place.position, assembly_point_m: place.assembly_point_m }
+}
+
+fn Parade.next_edition(self, keep_sequence: Bool) -> Edition {
+  before: List<FixedPlace> = @editions.last()?.groups else []
+  var ranked = @by_seniority()
+  if keep_sequence {
+    ranked.sort_by(id => whereabouts(before, id)?.position else Int.max_value())
+  }
+
+  order = @order(ranked)
+  groups = order.groups.map(place => FixedPlace {
+    position: place.position,
+    group_id: place.group_id,
+    assembly_point_m: place.assembly_point_m,
+    length_m: place.length_m,
+  })
+
+  var changes = List<Move>()
+  for place in (before + groups).sorted_by(each => each.group_id) {
+    (was, now) = (whereabouts(before, place.group_id), whereabouts(groups, place.group_id))
+    if was != now {
+      changes.push_unique(Move { group_id: place.group_id, was, now })
+    }
+  }
+
+  Edition {
+    number: @editions.size + 1,
+    groups,
+    length_m: order.length_m,
+    warnings: order.warnings,
+    changes,
+  }
+}
+
+fn Parade.standing(self, edition: Edition) -> Standing {
+  var remaining = List<Group>()
+  var points = List<Int>()
+  var dropped_out = List<Int>()
+  var too_long = List<Int>()
+  for place in edition.groups {
+    if @groups.first_where(each => each.id == place.group_id) is some(group) {
+      remaining.push(group)
+      points.push(place.assembly_point_m)
+    } else {
+      dropped_out.push(place.group_id)
+    }
+  }
+
+  for at in 1..remaining.size {
+    left_m = points[at] - points[at - 1] - remaining[at - 1].length_m
+    if left_m < @gap_m { too_long.push(remaining[at - 1].id) }
+  }
+
+  unplaced = @groups.filter(group => not remaining.has(group)).map(group => group.id)
+  broken = @promised().filter(promise => {
+    unplaced.has(promise.group_id)
+      or unplaced.has(promise.other_id)
+      or not model.is_kept(remaining.map(group => group.id), promise)
+  })
+
+  new_warnings = @warnings(remaining).filter(needed => {
+    given = edition.warnings.filter(
+      each => (each.horses_id, each.drums_id) == (needed.horses_id, needed.drums_id)
+    )
+    given.is_empty() or given[0].distance_m > needed.distance_m
+  })
+
+  Standing {
+    edition,
+    dropped_out: dropped_out.sorted(),
+    unplaced,
+    broken_requests: broken.map(promise => promise.request_id),
+    too_long: too_long.sorted(),
+    new_warnings,
+    stands: unplaced.size + broken.size + too_long.size + new_warnings.size == 0,
+  }
 }
 
 // ## Changes
@@ -142,6 +257,9 @@ type Outcome =
   | promise_withdrawn
   | distances_changed
   | restarted
+  | published
+  | published_against_seniority
+  | unchanged
 
 fn Parade.pick_band(self, edit rng: random.Rng, own_id: Int?) -> Int? {
   bands = @groups.filter(group => group.kind is :band and group.id != own_id)
@@ -268,6 +386,22 @@ fn Parade.change_distances(edit self, gap_m: Int, drum_distance_m: Int) -> Outco
   :distances_changed
 }
 
+fn Parade.publish(edit self, keep_sequence: Bool) -> Outcome {
+  reply = publish_order(@id, json.object().put("keep_sequence", keep_sequence).finish())
+  next = @next_edition(keep_sequence)
+  if @editions.last() is some(last)
+      and last.groups == next.groups
+      and last.warnings == next.warnings {
+    expect reply.text_at("code") == "unchanged"
+    return :unchanged
+  }
+
+  expect json.decode<Edition>(reply.body) == next and @standing(next).stands
+  is_by_seniority = next == @next_edition(false)
+  @editions.push(next)
+  if is_by_seniority { :published } else { :published_against_seniority }
+}
+
 // A parade has three to five groups, so that requests often meet.
 fn Parade.change_at_random(edit self, edit rng: random.Rng) -> Outcome {
   if @groups.size < 3 { return @enter(edit rng) }
@@ -305,6 +439,14 @@ fn run_season(seed: u64, changes: Size) -> List<Outcome> {
     edit parade = parades[turn % 2]
     outcomes.push(parade.change_at_random(edit rng))
     parade.expect_on_server()
+    if rng.below(10) == 0 { outcomes.push(parade.publish(rng.below(2) == 0)) }
+  }
+
+  for parade in parades {
+    for edition in parade.editions {
+      stored = marshal().get("/parades/{parade.id}/editions/{edition.number}")
+      expect json.decode<Edition>(stored.body) == edition
+    }
   }
 
   outcomes
