@@ -9,11 +9,11 @@ import server/row_ids { Id }
 import server/verbs { Verbs }
 import ./access { Login, Marshal, Member, Parades }
 import ./groups { Group }
-import ./layout { Layout }
-import ./lineup
+import ./layout { Layout, has_exact_points, warns_exactly, whole_length }
+import ./lineup { follows_seniority, spares_bystanders }
 import ./moves { Move }
 import ./parades { Parade }
-import ./promises { GroupId, Promise }
+import ./promises { GroupId, Promise, has_each_once, has_no_repeats, honors_all, place }
 import ./requests
 import ./values { Paging }
 
@@ -112,14 +112,56 @@ fn show_new_edition(_: Marshal, edit tx: Tx, receipt: Receipt) -> Created<Editio
   Created(try find(edit tx, receipt.parade_id, receipt.number))
 }
 
+// It has every group once, honors every promise, and has exact assembly points and warnings. The
+// groups' ids are a primary key, which a proof can't see.
+pub spec fn is_fit_to_publish(
+  drafted: Layout,
+  parade: Parade,
+  entered: [Group],
+  promised: [Promise],
+) -> Bool {
+  ids = entered.map(group => group.id.value)
+  order = drafted.groups.map(group => group.group_id)
+  if not has_no_repeats(ids) { return true }
+
+  has_each_once(order, ids)
+    and honors_all(order, promised)
+    and has_exact_points(drafted.groups, entered, parade.gap_m)
+    and drafted.length_m == whole_length(drafted.groups, parade.gap_m)
+    and warns_exactly(drafted.warnings, drafted.groups, entered, parade.drum_distance_m)
+}
+
 fn draft(parade: Parade, by_seniority: [Group], promised: [Promise], kept: [GroupId]) -> Layout {
+  spec ids = by_seniority.map(group => group.id.value)
+  claim is_fit_to_publish(result, parade, by_seniority, promised)
+  claim follows_seniority(result.sequence(), rank(ids, kept), promised)
+  claim spares_bystanders(result.sequence(), rank(ids, kept), promised)
+
   ranked = rank(by_seniority.map(group => group.id.value), kept)
   lined = lineup.line_up(ranked, promised) else panic("each promise was judged against the others")
+  prove if has_no_repeats(ids) { has_each_once(lined.order, ids) } by {
+    prove promises.is_valid_order(lined.order, ids, [])
+    promises.each_once_means(lined.order, ids)
+  }
+
   layout.lay_out(parade, by_seniority, lined.order)
 }
 
 // The kept sequence takes the place of seniority, and the groups that it lacks rank after it.
 fn rank(by_seniority: [GroupId], kept: [GroupId]) -> List<GroupId> {
+  claim if kept.is_empty() { result == by_seniority }
+  claim if has_no_repeats(by_seniority) and has_no_repeats(kept) {
+    every at, junior in result {
+      every senior in result[..at] {
+        if kept.has(junior) {
+          kept.has(senior) and place(kept, senior) < place(kept, junior)
+        } else {
+          kept.has(senior) or place(by_seniority, senior) < place(by_seniority, junior)
+        }
+      }
+    }
+  }
+
   kept.filter(id => by_seniority.has(id)) + by_seniority.filter(id => not kept.has(id))
 }
 

@@ -55,6 +55,18 @@ claim before decisions.record(_, _, request, status, _) inside db.change {
     and not (request.status is :accepted and status is :declined)
 }
 
+// On every route, an edition is only saved if it's right for its parade's settings, groups and
+// accepted requests, as the same transaction has read them.
+claim before editions.record(_, _, id, _, drafted, _) inside db.change {
+  any parades.find(_, sought) returned parade {
+    sought == id and any groups.by_seniority(_, of_groups) returned entered {
+      of_groups == id and any requests.accepted(_, of_requests) returned promised {
+        of_requests == id and editions.is_fit_to_publish(drafted, parade, entered, promised)
+      }
+    }
+  }
+}
+
 fn add_routes(edit router: http.Router<Login>) {
   accounts.add_routes(edit router)
   parades.add_routes(edit router)

@@ -92,7 +92,7 @@ pub fn keeps(order: [GroupId], promise: Promise) -> Bool {
   if promise.is_direct() { rear - front == 1 } else { front < rear }
 }
 
-proof fn each_once_means(order: [GroupId], groups: [GroupId]) {
+pub proof fn each_once_means(order: [GroupId], groups: [GroupId]) {
   claim has_each_once(order, groups) == is_valid_order(order, groups, [])
 
   no_repeats_means(order)
