@@ -83,11 +83,11 @@ spec fn is_place_of(place: Place, group: Group) -> Bool {
     and place.length_m == group.entry.value.length_m
 }
 
-spec fn brings_horses(entry: Entry) -> Bool {
+pub spec fn brings_horses(entry: Entry) -> Bool {
   entry.has_horses == true or (entry.kind is :riders and entry.has_horses != false)
 }
 
-spec fn brings_drums(entry: Entry) -> Bool {
+pub spec fn brings_drums(entry: Entry) -> Bool {
   entry.has_drums == true or (entry.kind is :band and entry.has_drums != false)
 }
 
