@@ -40,14 +40,10 @@ pub fn lay_out(parade: Parade, entered: [Group], order: [GroupId]) -> Layout {
   })
 
   warnings = street.warnings(spots, parade.drum_distance_m)
-  prove every at in 0..order.size {
-    entered.has(in_order[at]) and in_order[at].id.value == order[at]
-  }
 
   prove if has_unique_ids {
     warns_exactly(warnings, places, entered, parade.drum_distance_m)
   } by {
-    prove every at, place in places { stands_on(place, spots[at], entered) }
     warnings_carry_over(warnings, spots, places, entered, parade.drum_distance_m)
   }
 

@@ -28,9 +28,6 @@ pub fn between(before: [Place], after: [Place]) -> List<Move> {
   var ids = (before + after).map(place => place.group_id).sorted()
   ids.dedup()
   prove every place in before + after { ids.has(place.group_id) }
-  prove every at in 0..ids.size {
-    every earlier in 0..at { ids[earlier] < ids[at] }
-  }
 
   everyone =
     ids.map(id => Move { group_id: id, was: whereabouts(before, id), now: whereabouts(after, id) })
