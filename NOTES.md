@@ -62,6 +62,7 @@ There are none.
   search. Each position that wasn't settled is then in the group's `undecided_positions`.
 
 **Editions**
+- An edition shows the parade as the call found it. A change that races it shows in `published`.
 - A parade whose groups have all dropped out gets `no_groups`, and its latest edition stands.
 - A new name or length makes a new edition possible, but isn't among its `changes` unless a group
   moves. A new name doesn't stop an edition from standing.

@@ -8,7 +8,8 @@ accepted ones is refused, with the chain that it conflicts with.
 
 Seniority makes the free choices. The most senior group stands as far forward as the promises allow,
 then the second most senior, and so on. So a young group that's promised a place ahead of an old one
-moves up to it. NOTES.md has the finer rules.
+moves up to it. A marshal can publish the order as an edition that never changes, and the service
+says whether that still stands. NOTES.md has the finer rules.
 
 ## Running it
 Postgres 14 or later has to be installed. This builds the server, and runs it at 127.0.0.1:8080 on
@@ -54,6 +55,35 @@ of hundreds of groups can reach. A group may then also have `undecided_positions
 neither found to be possible nor ruled out. A position that's in neither list is impossible. The
 field is left out when all of the group's positions are settled, and the order never depends on it.
 
+## Editions
+The order changes with every entry, so publish it before handing out assembly points:
+
+    call /parades/1/editions --json '{}'
+
+An edition has its `number` in the parade, `published_at` in UTC, and the order's `groups`,
+`length_m` and `warnings`, without possible positions. Its `changes` say who must be told: each group
+that's new, is gone, or has another position or assembly point than in the edition before. A new
+group has no `was`, and one that's gone has no `now`.
+
+    {"group_id": 3, "was": {"position": 3, "assembly_point_m": 42}, "now": {"position": 2, "assembly_point_m": 25}}
+
+To move fewer groups, publish with `{"keep_sequence": true}`. The latest edition's sequence then takes
+the place of seniority, and groups that it lacks rank after it, by their real seniority. Holes still
+close. Publishing gets 409 `no_groups` for an empty parade, and 409 `unchanged` if the groups and
+warnings would be the latest edition's. It locks nothing, and the live order goes on as before.
+
+`GET /parades/:id/published` gives the latest `edition`, or 404 `not_published`, and compares it with
+the parade as it is now. Its remaining groups are those that are still entered.
+
+| Field | What it has |
+|-|-|
+| `dropped_out` | The ids of the edition's groups that are gone |
+| `unplaced` | The ids of entered groups that it lacks |
+| `broken_requests` | The ids of accepted requests that name an unplaced group, or that the remaining groups' sequence doesn't keep |
+| `too_long` | The ids of remaining groups that now leave less than the gap before the next one's published point |
+| `new_warnings` | The warnings that the remaining groups would get closed up, if the edition didn't give them, or gave a greater distance |
+| `stands` | Whether all of those but `dropped_out` are empty |
+
 ## Routes
 Each takes a bearer token, apart from `GET /healthz`. A member is any leader or marshal.
 
@@ -69,13 +99,16 @@ Each takes a bearer token, apart from `GET /healthz`. A member is any leader or 
 | `POST /requests/:id/accept` | marshal | Accepts it, or refuses it with 409 and saves why |
 | `POST /requests/:id/decline` | marshal | Says no to one that isn't accepted |
 | `GET /parades/:id/order` | member | The marching order as it stands now |
+| `POST /parades/:id/editions` | marshal | Publishes the order. `{}`, or `keep_sequence` |
+| `GET /parades/:id/editions`, `/parades/:id/editions/:number` | member | A list of their numbers and times, oldest first, or one whole edition |
+| `GET /parades/:id/published` | member | The latest edition, and whether it still stands |
 | `GET /parades`, `/parades/:id/groups`, `/parades/:id/requests` | member | Lists. Requests can be filtered by `status` and `group_id` |
 | `GET /parades/:id`, `/groups/:id`, `/requests/:id` | member | One of them. A refused request has its `refusal` |
 
 A list has up to `limit` `items`, at most 100. If it has a `next`, pass that as `after` to get more.
 A page of requests may end early if its refusals have very long chains.
-A request that creates a parade, a group, a request or an account can safely be retried with the
-same `Idempotency-Key` header, for a day.
+A request that creates a parade, a group, a request, an edition or an account can safely be retried
+with the same `Idempotency-Key` header, for a day.
 
 To lock an account out, issue it a new token and don't hand that over. This ends only that account's
 token. A marshal can issue tokens for any account, so after locking out one who isn't trusted, issue
@@ -112,6 +145,19 @@ requests that were read from the database:
 - Requests that can all be kept still can after a withdrawal, a drop-out or a new group. That the
   SQL makes just those changes is only tested.
 
+**Proved of editions** (src/main.stet, src/editions.stet, src/moves.stet and src/standing.stet), for
+the rows that were read at one moment, given that no two groups share an id:
+- On every route, an edition is only saved if it has every group exactly once, honors every accepted
+  request, and has exact assembly points, length and warnings.
+- An edition is never said to stand if it lacks an entered group, or its remaining groups break a
+  promise, or any two of them are closer than the gap at their published points. Nor if horses are
+  near drums, at those points or closed up, without a warning at that distance or less.
+- It's only said not to stand if a reason is listed, and each listed reason is true. That the lists
+  are complete and sorted, and what's in `dropped_out`, are only tested.
+- A kept sequence is followed just as seniority would be, with newcomers ranked after it. The changes
+  between two editions name exactly the groups that are new, gone or moved, by ascending id. That
+  both go by the latest edition, and that a sequence is kept just when asked, are only tested.
+
 The proofs are about calls that return, so they don't rule out a 500. They can't see which rows a
 statement reads or writes, and they end before a reply is written as JSON.
 
@@ -120,13 +166,17 @@ statement reads or writes, and they end before a reply is written as JSON.
   them above holds because proved code checks each answer.
 - The database refuses a commit that accepts a request which contradicts the accepted ones, even
   from another program. That rule is SQL (src/database.stet), and is tested against the model below.
+- The database refuses to update or delete an edition, or to skip or repeat a number.
 
 **Only tested:**
 - Against a model that tries every order of six groups: that a chain is always found and has no
   needless link, and that no possible position is missing. Positions are also tested on parades of
   nine blocks.
 - The running server against that model, through random seasons of decisions, withdrawals,
-  drop-outs, changed entries and restarts. The requests and the order are compared after each change.
+  drop-outs, changed entries, editions and restarts. The requests, the order and whether the edition
+  stands are compared after each change, and every edition is read again at the end.
+- When publishing is refused, that marshals who publish at once make one edition, even on two copies,
+  and that a retry under its key gets the same edition, even after a crash or at the largest size.
 - On the running server: who may do what, the words of a refusal, an accept that races a withdrawal,
   a drop-out or a decline, and that requests accepted at the same time can't contradict each other,
   even with crashes or two copies.
@@ -136,3 +186,5 @@ statement reads or writes, and they end before a reply is written as JSON.
   Timed by hand, most take under a second, and the slowest puzzle of positions about three.
   One's order is compared with a second model's, and two puzzles must keep their count of positions.
   The lists have every request once, even if the refusals name every group.
+  Publishing with every promise and warning takes under a second too. That edition is about 14 MB,
+  and `published` is twice that if each of its warnings is new.
