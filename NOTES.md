@@ -1,7 +1,11 @@
 # Notes
 
 ## Open questions
-There are none.
+- What should a change of band do if the group's accepted request can't be kept behind the new band,
+  as when another group is promised that place? The ticket says that the answer is 200 and the request
+  stays accepted, but that would break rule 2. So for now the whole change gets 409 `contradiction`
+  with the chain, and nothing is saved. The marshal then chooses which promise to withdraw. The other
+  way would be to change the band and refuse the request, which takes a promise back unasked.
 
 ## Rules that must always hold
 1. Every group marches exactly once.
@@ -26,6 +30,8 @@ There are none.
 13. An edition is never said to stand if following it would leave a group out, break a promise, put
     two groups closer than the gap, or bring horses near drums without a warning.
 14. A parade's editions are numbered from 1, with none skipped or repeated.
+15. A request to march directly behind always names the group's own band.
+16. A group's entry and that request change together, or neither does.
 
 ## Other rules
 **Groups**
@@ -42,7 +48,12 @@ There are none.
 - "Ahead of" means anywhere ahead. Only accepted requests bind, so pending ones may contradict.
 - A request starts as pending. The database refuses any other, even from an import.
 - A group makes the same request once. To ask afresh, it withdraws the old one.
-- A group's own band can't be changed until its request to march behind it is withdrawn.
+- A group that's given another band takes its request to march directly behind along, under the same
+  id. A pending or accepted one keeps its status. A refused or declined one becomes pending, with no
+  refusal. No other request changes, and a group that has none doesn't gain one.
+- A group can't be left without a band until that request is withdrawn, whatever its status.
+- A change of band is only judged if the request is accepted, and then without the promise about the
+  old band. Its refusal calls the groups by their saved names, even if the call gave a new one.
 - A refused or declined request can be accepted later, and is then judged again.
 - A refusal shows one chain, as it stood then. There may be others, which show once it's broken.
 
