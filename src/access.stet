@@ -122,7 +122,7 @@ pub type Requests {}
 
 Requests is tables.Shared {
   name = "request"
-  fixed = ["parade_id", "group_id", "kind", "other_id"]
+  fixed = ["parade_id", "group_id", "kind"]  // The database says when other_id may change.
 }
 
 pub Requests is row_ids.Table {
@@ -144,6 +144,11 @@ pub fn own_requests(user: Member) -> sql.Writable<Requests, sql.Everyone> {
 }
 
 pub fn decidable_requests(_: Marshal) -> sql.Writable<Requests, sql.Everyone> { Requests.rows() }
+
+// The requests that go along when a group changes its band.
+pub fn movable_requests(_: Marshal) -> sql.Writable<Requests, sql.Everyone> {
+  Requests.rows().where("kind = 'directly_behind'")
+}
 
 pub type Editions {}
 Editions is tables.Shared { name = "edition" }

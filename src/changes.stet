@@ -1,5 +1,6 @@
-// Why only an accept has to be judged: promises that can all be kept still can after any other
-// change. A changed entry or parade needs no lemma, since an order's validity only reads ids.
+// Why only an accept and a change of band have to be judged: promises that can all be kept still
+// can after any other change. The rest of an entry, or a parade, needs no lemma, since an order's
+// validity only reads ids.
 import ./heads
 import ./promises { AnyOrder, GroupId, Promise, can_all_be_kept, honors, is_valid_order }
 

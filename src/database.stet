@@ -171,5 +171,12 @@ pub Migrations is db.Schema {
     ),
     db_rules.on_update("edition_never_changes", "edition", "false"),
     db_rules.on_delete("edition_is_never_deleted", "edition", "false"),
+
+    // With follows_own_band, this leaves a change of band as the only way to name another group.
+    db_rules.on_update(
+      "ahead_of_never_moves",
+      "request",
+      "new.other_id = old.other_id or old.kind = 'directly_behind'",
+    ),
   ]
 }

@@ -128,6 +128,33 @@ test "the database refuses an accepted request exactly when no order keeps it" {
   })
 }
 
+fn move_unjudged(band_id: Int, other_id: Int) {
+  db.transaction(tx => {
+    tx.execute("update parade_group set band_id = {band_id} where id = 20")
+    tx.execute(
+      "update request set other_id = {other_id} where group_id = 20 and kind = 'directly_behind'"
+    )
+  })
+}
+
+test "a request only names another group along with a change of band, and if it can be kept" {
+  test_db.connect(connection => with db.Pool = db.new_pool(), db.Db = connection {
+    add_six_bands()
+    for wish in [behind(20, 10), behind(40, 30), ahead(20, 50)] { expect accept_unjudged(wish) }
+    expect db.transaction(
+      tx => tx.execute("update request set other_id = 60 where kind = 'ahead_of'")
+    ) fails error.Error { status: 500, .. }
+
+    expect move_unjudged(60, 10) fails error.Error { status: 409, .. }
+    expect move_unjudged(10, 60) fails error.Error { status: 409, .. }
+    for band in [30, 50] {
+      expect move_unjudged(band, band) fails error.Error { status: 500, .. }
+    }
+
+    move_unjudged(60, 60)
+  })
+}
+
 fn add_edition(number: Int) {
   db.transaction(
     tx => tx.execute(

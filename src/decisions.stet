@@ -24,10 +24,16 @@ pub fn add_routes(edit router: http.Router<Login>) {
 }
 
 // It has the fields that every error has, and the chain.
-data Contradiction is Json {
+pub data Contradiction is Json {
   error: Text,
   code: Text = "contradiction",
   conflicts_with: List<Promise>,
+}
+
+// No route keeps one for a repeat.
+pub Contradiction is row_ids.Searchable {
+  skip error
+  skip code
 }
 
 // An accepted request can be kept with all the others. A refused one can't, and its refusal names
@@ -135,7 +141,7 @@ fn record(
   decided
 }
 
-fn explain(entered: [Group], wish: Promise, chain: [Promise]) -> Text {
+pub fn explain(entered: [Group], wish: Promise, chain: [Promise]) -> Text {
   names = Map.of(entered, group => (group.id.value, copy group.entry.value.name))
   links =
     chain.map(link => "{names[link.group_id]} marches {link.kind.words} {names[link.other_id]}")

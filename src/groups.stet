@@ -10,6 +10,8 @@ import server/row
 import server/row_ids { Id }
 import server/verbs { Verbs }
 import ./access { Groups, Login, Marshal, Member, Parades }
+import ./band_change
+import ./decisions { Contradiction }
 import ./parades
 import ./street { Marcher }
 import ./values { Length, Name, Paging }
@@ -18,8 +20,10 @@ pub fn add_routes(edit router: http.Router<Login>) {
   router.query("GET /parades/:id/groups", list_groups)
   router.change("POST /parades/:id/groups", add_group)
   router.query("GET /groups/:id", show_group)
-  router.change("PATCH /groups/:id", change_group)
   router.change("DELETE /groups/:id", remove_group)
+
+  // A change of band may have as many promises to go through as an accept.
+  router.with(http.Options { cpu: 2s }, slow => slow.change("PATCH /groups/:id", change_group))
 }
 
 const max_groups_in_parade = 500
@@ -92,16 +96,39 @@ fn add_group(marshal: Marshal, edit tx: Tx, id: Id<Parades>, new: Entry) -> Crea
 
 fn show_group(_: Member, edit tx: Tx, id: Id<Groups>) -> Group { find(edit tx, id) }
 
-fn change_group(marshal: Marshal, edit tx: Tx, id: Id<Groups>, patch: http.Patch<Entry>) -> Group {
+// An error couldn't carry the chain, and a plain response wouldn't be kept for a repeat.
+type ChangeReply = changed(Group) | refused(Contradiction)
+
+ChangeReply is http.Reply {
+  fn respond(take self) -> http.Response {
+    match self {
+      :changed(group) => http.json(200, json.encode(group))
+      :refused(why) => http.json(409, json.encode(why))
+    }
+  }
+}
+
+fn change_group(
+  marshal: Marshal,
+  edit tx: Tx,
+  id: Id<Groups>,
+  patch: http.Patch<Entry>,
+) -> ChangeReply {
   before = find(edit tx, id)
   entry = patch.applied_to(before.entry.value)
   check_entry(marshal, edit tx, before.parade_id, id, entry)
+
+  if entry.band_id is some(band_id) and band_id != before.entry.value.band_id {
+    if band_change.take_request_along(marshal, edit tx, id, band_id) is some(why) {
+      return :refused(why)
+    }
+  }
 
   after = Group { ..before, entry: Flat(entry) }
   groups = access.editable_groups(marshal)
   tx.save(groups, before, after)
   tx.must_change("update {groups} set name_key = {unicode.name_key(entry.name)} where id = {id}")
-  after
+  :changed(after)
 }
 
 fn remove_group(marshal: Marshal, edit tx: Tx, id: Id<Groups>) {

@@ -10,6 +10,7 @@ import server/db { Db, Tx }
 import server/http
 import ./access { Login, Role }
 import ./accounts
+import ./band_change
 import ./database
 import ./decisions
 import ./editions
@@ -24,6 +25,7 @@ import ./standing
 claim never uses Db.write except [
   accounts.add_account,
   accounts.replace_token,
+  band_change.record,
   decisions.record,
   editions.record,
   groups.add_group,
@@ -38,6 +40,10 @@ claim never uses Db.write except [
 // Only these give a request any status but pending.
 claim never uses access.decidable_requests except [decisions.record]
 claim never uses decisions.record except [decisions.accept, decisions.decline]
+
+// Only a change to an entry moves a request to another band.
+claim never uses access.movable_requests except [band_change.record]
+claim never uses band_change.record except [groups.change_group]
 
 // On every route, a request is only saved as accepted or refused if that's right for its parade's
 // groups and accepted requests, as the same transaction has read them.

@@ -24,7 +24,7 @@ pub type Status = pending | accepted | refused | declined
 pub Status is Json
 pub Status is Row
 
-// This records things as they stood then. The chain's requests may have been withdrawn since.
+// This records things as they stood then. The chain's requests may have changed or gone since.
 pub data Refusal { reason: Text, conflicts_with: List<Promise> }
 pub Refusal is Json { is_saved = true }
 
@@ -46,6 +46,13 @@ pub fn Request.as_promise(self) -> Promise {
 
 pub fn find(edit tx: Tx, id: Id<Requests>) -> Request {
   error.found(tx.find<Request>(access.requests(), id))
+}
+
+// A group has at most one, since it has to name the group's own band.
+pub fn behind_own_band(edit tx: Tx, group_id: Id<Groups>) -> Request? {
+  tx.one<Request>(
+    "select * from {access.requests()} where group_id = {group_id} and kind = 'directly_behind'"
+  )
 }
 
 pub fn accepted(edit tx: Tx, parade_id: Id<Parades>) -> List<Promise> {

@@ -53,10 +53,10 @@ test "a group only asks to march directly behind its own band" {
     expect ask(marshal(), own, "directly_behind", other).text_at("code") == "not_own_band"
     expect ask(marshal(), dancers, "directly_behind", own).status() == 201
 
-    // The band can't be swapped under the request, and takes it along if it drops out.
-    expect marshal().patch("/groups/{dancers}", `{"band_id":2}`).status() == 409
+    // The request follows a change of band, needs one, and goes when that one drops out.
+    expect marshal().patch("/groups/{dancers}", `{"band_id":2}`).status() == 200
     expect marshal().patch("/groups/{dancers}", `{"band_id":null}`).status() == 409
-    expect marshal().delete("/groups/{own}").status() == 204
+    expect marshal().delete("/groups/{other}").status() == 204
     expect marshal().get("/parades/1/requests").int_at("items.size") == 0
   })
 }

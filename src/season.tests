@@ -3,7 +3,7 @@
 import json { Json }
 import keys
 import random
-import server/scenarios { kill, start }
+import server/scenarios { Reply, kill, start }
 import ./model
 import ./promises { Promise, RequestKind }
 import ./scene {
@@ -244,6 +244,10 @@ type Outcome =
   | entered
   | entry_changed
   | entry_is_bound
+  | request_moved
+  | promise_moved
+  | request_reopened
+  | band_refused
   | dropped_out
   | dropped_out_with_promises
   | asked
@@ -308,19 +312,45 @@ fn Parade.change_entry(edit self, edit rng: random.Rng, at: Size) -> Outcome {
     }
   }
 
+  reply = marshal().patch("/groups/{group.id}", patch.finish())
   is_missed_as_band = group.kind is not :band and @groups.any(other => other.band_id == group.id)
-  leaves_its_band = @requests.any(request => {
-    request.group_id == group.id
-      and request.kind is :directly_behind
-      and request.other_id != group.band_id
-  })
+  outcome: Outcome = if is_missed_as_band { :entry_is_bound } else { @follow_band(group, reply) }
+  is_saved = outcome is not :entry_is_bound | :band_refused
+  expect reply.status() == if is_saved { 200 } else { 409 }
+  if is_saved { @groups[at] = group }
+  outcome
+}
 
-  is_bound = is_missed_as_band or leaves_its_band
-  expect marshal().patch("/groups/{group.id}", patch.finish()).status()
-    == if is_bound { 409 } else { 200 }
-  if is_bound { return :entry_is_bound }
-  @groups[at] = group
-  :entry_changed
+// What a changed entry does to the group's request to march directly behind its band.
+fn Parade.follow_band(edit self, group: Group, reply: Reply) -> Outcome {
+  at = @requests.find_where(made => made.group_id == group.id and made.kind is :directly_behind)
+    else return :entry_changed
+  band_id = group.band_id else return :entry_is_bound
+  if band_id == @requests[at].other_id { return :entry_changed }
+
+  moved = Request { ..@requests[at], other_id: band_id }
+  (wish, others) = (moved.as_promise(), @promised().filter(other => other.request_id != moved.id))
+  if moved.status is :accepted and model.valid_orders(@by_seniority(), others + [wish]).is_empty() {
+    @expect_chain(reply, others, wish)
+    return :band_refused
+  }
+
+  @requests[at] = moved
+  match moved.status {
+    :pending => :request_moved
+    :accepted => :promise_moved
+    :refused | :declined => {
+      @requests[at].status = :pending
+      :request_reopened
+    }
+  }
+}
+
+fn Parade.expect_chain(self, reply: Reply, promised: [Promise], wish: Promise) {
+  expect reply.status() == 409
+  chain = json.decode<List<Promise>>(reply.json_at("conflicts_with"))
+  expect chain.all(link => promised.has(link))
+  expect model.valid_orders(@by_seniority(), chain + [wish]).is_empty()
 }
 
 fn Parade.drop_out(edit self, at: Size) -> Outcome {
@@ -357,10 +387,7 @@ fn Parade.accept(edit self, at: Size) -> Outcome {
     return if was is :refused { :accepted_after_refusal } else { :accepted }
   }
 
-  expect reply.status() == 409
-  chain = json.decode<List<Promise>>(reply.json_at("conflicts_with"))
-  expect chain.all(link => promised.has(link))
-  expect model.valid_orders(@by_seniority(), chain + [wish]).is_empty()
+  @expect_chain(reply, promised, wish)
   @requests[at].status = :refused
   :refused
 }

@@ -1,0 +1,244 @@
+import json { Json }
+import keys
+import server/scenarios { Reply }
+import ./scene {
+  add_leader, add_parade, ask, asked, decide, entered, entry, marshal, publish_order, server_keys,
+  with_server,
+}
+
+with scenarios, Keys, keys.KeyChecks = server_keys()
+
+const funken = 1
+const kapelle = 2
+const fanfaren = 3
+const jecken = 4
+const paenz = 5
+
+// Pänz have asked to march directly behind Kapelle.
+const the_request = 1
+
+fn with_two_bands(scene: fn()) {
+  with_server(() => {
+    parade = add_parade()
+    expect entered(parade, entry("Funken", "dancers", 12, 1823)) == funken
+    expect entered(parade, entry("Kapelle", "band", 20, 1990)) == kapelle
+    expect entered(parade, entry("Fanfaren", "band", 16, 2000)) == fanfaren
+    expect entered(parade, entry("Jecken", "dancers", 8, 2010).put("band_id", kapelle)) == jecken
+    expect entered(parade, entry("Pänz", "dancers", 10, 2020).put("band_id", kapelle)) == paenz
+    expect asked(paenz, "directly_behind", kapelle) == the_request
+    scene()
+  })
+}
+
+fn band(band_id: Int?) -> json.Writer { json.object().put("band_id", band_id) }
+
+fn change(group_id: Int, take patch: json.Writer) -> Reply {
+  marshal().patch("/groups/{group_id}", patch.finish())
+}
+
+fn give_band(group_id: Int, band_id: Int) {
+  reply = change(group_id, band(band_id))
+  expect reply.status() == 200 and reply.int_at("band_id") == band_id
+  expect reply.body == marshal().get("/groups/{group_id}").body
+}
+
+fn accept(request_id: Int) -> ignorable Int {
+  expect decide(request_id, "accept").status() == 200
+  request_id
+}
+
+// The group that a request names, and its status.
+fn state_of(request_id: Int) -> (Int, Text) {
+  reply = marshal().get("/requests/{request_id}")
+  (reply.int_at("other_id"), reply.text_at("status"))
+}
+
+data Placed is Json { name: Text, assembly_point_m: Int }
+
+fn live_order() -> Text {
+  places = json.decode<List<Placed>>(marshal().get("/parades/1/order").json_at("groups"))
+  places.map(place => "{place.name} {place.assembly_point_m}").join(", ")
+}
+
+fn whole_parade() -> List<Text> {
+  ["groups", "requests", "order"].map(list => marshal().get("/parades/1/{list}").body)
+}
+
+// ## The ticket's cases
+
+test "an accepted request stays accepted behind the new band" {
+  with_two_bands(() => {
+    accept(the_request)
+    expect live_order() == "Funken 0, Kapelle 17, Pänz 42, Fanfaren 57, Jecken 78"
+    give_band(paenz, fanfaren)
+    expect state_of(the_request) == (fanfaren, "accepted")
+    expect marshal().get("/parades/1/requests").json_at("items")
+      == "[{marshal().get("/requests/{the_request}").body}]"
+    expect live_order() == "Funken 0, Kapelle 17, Fanfaren 42, Pänz 63, Jecken 78"
+  })
+}
+
+test "a pending request stays pending, and a group that has none doesn't gain one" {
+  with_two_bands(() => {
+    give_band(paenz, fanfaren)
+    expect state_of(the_request) == (fanfaren, "pending")
+    expect live_order() == "Funken 0, Kapelle 17, Fanfaren 42, Jecken 63, Pänz 76"
+    again = ask(marshal(), paenz, "directly_behind", fanfaren)
+    expect again.status() == 409 and again.text_at("code") == "already_asked"
+    former = ask(marshal(), paenz, "directly_behind", kapelle)
+    expect former.status() == 400 and former.text_at("code") == "not_own_band"
+
+    give_band(jecken, fanfaren)
+    expect marshal().get("/parades/1/requests?group_id={jecken}").int_at("items.size") == 0
+  })
+}
+
+test "a refused request is pending again behind another band, but not behind the same one" {
+  with_two_bands(() => {
+    ahead = accept(asked(paenz, "ahead_of", kapelle))
+    expect decide(the_request, "accept").status() == 409
+    refused = marshal().get("/requests/{the_request}")
+    expect refused.text_at("status") == "refused" and refused.contains("refusal")
+    give_band(paenz, kapelle)
+    expect marshal().get("/requests/{the_request}").body == refused.body
+
+    give_band(paenz, fanfaren)
+    expect state_of(the_request) == (fanfaren, "pending")
+    expect not marshal().get("/requests/{the_request}").contains("refusal")
+    expect state_of(ahead) == (kapelle, "accepted")
+    accept(the_request)
+    expect live_order() == "Funken 0, Fanfaren 17, Pänz 38, Kapelle 53, Jecken 78"
+  })
+}
+
+test "a declined request is only pending again if the band changes, alone or with other fields" {
+  with_two_bands(() => {
+    expect decide(the_request, "decline").status() == 200
+    expect change(paenz, json.object().put("length_m", 11)).int_at("length_m") == 11
+    expect state_of(the_request) == (kapelle, "declined")
+
+    expect change(paenz, band(fanfaren).put("length_m", 12)).status() == 200
+    saved = marshal().get("/groups/{paenz}")
+    expect saved.int_at("length_m") == 12 and saved.int_at("band_id") == fanfaren
+    expect state_of(the_request) == (fanfaren, "pending")
+  })
+}
+
+test "the old band keeps its other followers, and can drop out without the moved request" {
+  with_two_bands(() => {
+    accept(the_request)
+    theirs = asked(jecken, "directly_behind", kapelle)
+    give_band(paenz, fanfaren)
+    expect state_of(theirs) == (kapelle, "pending")
+    accept(theirs)
+    expect live_order() == "Funken 0, Kapelle 17, Jecken 42, Fanfaren 55, Pänz 76"
+
+    expect marshal().delete("/groups/{kapelle}").status() == 204
+    expect state_of(the_request) == (fanfaren, "accepted")
+    expect live_order() == "Funken 0, Fanfaren 17, Pänz 38, Jecken 53"
+  })
+}
+
+test "a change that fails leaves the entry and the request as they were" {
+  with_two_bands(() => {
+    accept(the_request)
+    ann = add_leader("ann")
+    expect change(paenz, json.object().put("leader_id", ann.id)).status() == 200
+    stranger = entered(add_parade(), entry("Stranger", "band"))
+    before = whole_parade()
+
+    for wrong in [funken, paenz, stranger, 99] {
+      reply = change(paenz, band(wrong))
+      expect reply.status() == 400 and reply.text_at("field") == "band_id"
+    }
+
+    bandless = change(paenz, band(none))
+    expect bandless.status() == 409 and bandless.contains("Withdraw that first.")
+    renamed = change(paenz, band(fanfaren).put("name", "Jecken"))
+    expect renamed.status() == 409 and renamed.text_at("code") == "name_taken"
+    expect ann.client.patch("/groups/{paenz}", band(fanfaren).finish()).status() == 403
+    expect whole_parade() == before
+  })
+}
+
+test "an edition doesn't stand while the group follows another band" {
+  with_two_bands(() => {
+    accept(the_request)
+    first = publish_order()
+    give_band(paenz, fanfaren)
+    expect marshal().get("/parades/1/editions/1").body == first.body
+    published = marshal().get("/parades/1/published")
+    expect published.json_at("stands") == "false"
+    expect published.json_at("broken_requests") == "[{the_request}]"
+
+    give_band(paenz, kapelle)
+    expect marshal().get("/parades/1/published").json_at("stands") == "true"
+  })
+}
+
+// ## A promise that can't be kept behind the new band
+
+// Expects the change to be refused whole, and returns the ids of its chain.
+fn chain_against(group_id: Int, band_id: Int) -> List<Int> {
+  before = whole_parade()
+  reply = change(group_id, band(band_id).put("length_m", 99))
+  expect reply.status() == 409 and reply.text_at("code") == "contradiction"
+  expect whole_parade() == before
+  json.decode<List<Promise>>(reply.json_at("conflicts_with")).map(link => link.request_id)
+}
+
+test "a promise can't move to a place that's promised to another, until that's withdrawn" {
+  with_two_bands(() => {
+    accept(the_request)
+    give_band(jecken, fanfaren)
+    rival = accept(asked(jecken, "directly_behind", fanfaren))
+    expect chain_against(paenz, fanfaren) == [rival]
+    expect change(paenz, band(fanfaren).put("name", "Puute")).text_at("error")
+      == "Pänz can't march directly behind Fanfaren, because Jecken marches directly behind Fanfaren."
+
+    expect marshal().delete("/requests/{rival}").status() == 204
+    give_band(paenz, fanfaren)
+    expect state_of(the_request) == (fanfaren, "accepted")
+  })
+}
+
+test "only a request that isn't accepted can move behind a band that the group has to lead" {
+  with_two_bands(() => {
+    ahead = accept(asked(paenz, "ahead_of", fanfaren))
+    give_band(paenz, fanfaren)
+    expect state_of(the_request) == (fanfaren, "pending")
+    expect state_of(ahead) == (fanfaren, "accepted")
+
+    give_band(paenz, kapelle)
+    accept(the_request)
+    expect chain_against(paenz, fanfaren) == [ahead]
+  })
+}
+
+test "a promise can't move if a third group has to march in between" {
+  with_two_bands(() => {
+    accept(the_request)
+    links = [accept(asked(fanfaren, "ahead_of", funken)), accept(asked(funken, "ahead_of", paenz))]
+    expect chain_against(paenz, fanfaren) == links
+  })
+}
+
+test "a band can't move behind its own follower, and takes that along behind any other" {
+  with_two_bands(() => {
+    pfeifer = entered(1, entry("Pfeifer", "band", 10, 1900).put("band_id", fanfaren))
+    give_band(fanfaren, kapelle)
+    accept(asked(fanfaren, "directly_behind", kapelle))
+    follower = accept(asked(pfeifer, "directly_behind", fanfaren))
+    expect chain_against(fanfaren, pfeifer) == [follower]
+
+    // This one is only refused at the commit, once the request has been written.
+    trommler = entered(1, entry("Trommler", "band", 10, 2025))
+    before = whole_parade()
+    expect change(fanfaren, band(trommler).put("kind", "float")).status() == 409
+    expect whole_parade() == before
+
+    give_band(fanfaren, trommler)
+    expect live_order()
+      == "Funken 0, Trommler 17, Fanfaren 32, Pfeifer 53, Kapelle 68, Jecken 93, Pänz 106"
+  })
+}
