@@ -1,5 +1,6 @@
 import json { Json }
 import keys
+import tasks
 import server/scenarios { Reply }
 import ./scene {
   add_leader, add_parade, ask, asked, decide, entered, entry, marshal, publish_order, server_keys,
@@ -55,10 +56,12 @@ fn state_of(request_id: Int) -> (Int, Text) {
 
 data Placed is Json { name: Text, assembly_point_m: Int }
 
-fn live_order() -> Text {
-  places = json.decode<List<Placed>>(marshal().get("/parades/1/order").json_at("groups"))
+fn assembly(reply: Reply) -> Text {
+  places = json.decode<List<Placed>>(reply.json_at("groups"))
   places.map(place => "{place.name} {place.assembly_point_m}").join(", ")
 }
+
+fn live_order() -> Text { assembly(marshal().get("/parades/1/order")) }
 
 fn whole_parade() -> List<Text> {
   ["groups", "requests", "order"].map(list => marshal().get("/parades/1/{list}").body)
@@ -240,5 +243,121 @@ test "a band can't move behind its own follower, and takes that along behind any
     give_band(fanfaren, trommler)
     expect live_order()
       == "Funken 0, Trommler 17, Fanfaren 32, Pfeifer 53, Kapelle 68, Jecken 93, Pänz 106"
+  })
+}
+
+// ## At the same time
+
+// Returns Pänz's own band, which their request has to name, and be accepted.
+fn promised_band() -> Int {
+  band_id = marshal().get("/groups/{paenz}").int_at("band_id")
+  expect state_of(the_request) == (band_id, "accepted")
+  band_id
+}
+
+test "of a moved promise and an accept that want one place at once, exactly one gets it" {
+  set_time_limit(120s)
+  with_two_bands(() => {
+    accept(the_request)
+    give_band(jecken, fanfaren)
+    rival = asked(jecken, "directly_behind", fanfaren)
+    (moved, decision) = simulate(
+      only: [],
+      () => tasks.all(() => change(paenz, band(fanfaren)), () => decide(rival, "accept")),
+    )
+
+    expect [moved.status(), decision.status()].sorted() == [200, 409]
+    is_moved = moved.status() == 200
+    expect promised_band() == if is_moved { fanfaren } else { kapelle }
+    expect state_of(rival).1 == if is_moved { "refused" } else { "accepted" }
+  })
+}
+
+test "of two promises that move behind one band at once, exactly one does" {
+  set_time_limit(120s)
+  with_two_bands(() => {
+    accept(the_request)
+    give_band(jecken, fanfaren)
+    theirs = accept(asked(jecken, "directly_behind", fanfaren))
+    pfeifer = entered(1, entry("Pfeifer", "band"))
+    statuses = simulate(
+      only: [],
+      () => tasks.map_index(2, at => change([paenz, jecken][at], band(pfeifer)).status()),
+    )
+
+    expect statuses.sorted() == [200, 409]
+    expect promised_band() == if statuses[0] == 200 { pfeifer } else { kapelle }
+    expect state_of(theirs) == (if statuses[1] == 200 { pfeifer } else { fanfaren }, "accepted")
+  })
+}
+
+test "a request that's made as the band changes either goes along or is turned away" {
+  set_time_limit(120s)
+  with_two_bands(() => {
+    (moved, made) = simulate(
+      only: [],
+      () => tasks.all(
+        () => change(jecken, band(fanfaren)),
+        () => ask(marshal(), jecken, "directly_behind", kapelle),
+      ),
+    )
+
+    expect moved.status() == 200
+    if made.status() == 201 {
+      expect state_of(made.int_at("id")) == (fanfaren, "pending")
+    } else {
+      expect made.text_at("code") == "not_own_band"
+    }
+  })
+}
+
+test "an edition that races a change of band has the dancers directly behind one of the two" {
+  set_time_limit(120s)
+  with_two_bands(() => {
+    accept(the_request)
+    (moved, edition) = simulate(
+      only: [],
+      () => tasks.all(() => change(paenz, band(fanfaren)), () => publish_order()),
+    )
+
+    expect moved.status() == 200
+    stands = marshal().get("/parades/1/published").json_at("stands") == "true"
+    expect assembly(edition)
+      == if stands {
+        "Funken 0, Kapelle 17, Fanfaren 42, Pänz 63, Jecken 78"
+      } else {
+        "Funken 0, Kapelle 17, Pänz 42, Fanfaren 57, Jecken 78"
+      }
+  })
+}
+
+test "whatever fails, the entry and its request change together, and an answer stands" {
+  set_time_limit(5m)
+  with_two_bands(() => {
+    accept(the_request)
+    reply = simulate(() => change(paenz, band(fanfaren)))
+    band_id = promised_band()
+    if reply.end is :status(200) { expect band_id == fanfaren }
+  })
+}
+
+test "a repeat under the same key gets the first answer, and moves nothing back" {
+  with_two_bands(() => {
+    accept(the_request)
+    keyed = marshal().with_header("idempotency-key", "k")
+    (path, body) = ("/groups/{paenz}", band(fanfaren).finish())
+
+    // A refusal saves nothing, so it doesn't use up the key.
+    obstacle = accept(asked(paenz, "ahead_of", fanfaren))
+    expect keyed.patch(path, body).text_at("code") == "contradiction"
+    expect marshal().delete("/requests/{obstacle}").status() == 204
+
+    first = keyed.patch(path, body)
+    expect first.status() == 200 and promised_band() == fanfaren
+    give_band(paenz, kapelle)
+    expect keyed.patch(path, body).body == first.body and promised_band() == kapelle
+
+    expect marshal().delete(path).status() == 204
+    expect keyed.patch(path, body).status() == 409
   })
 }
