@@ -17,7 +17,7 @@ import ./editions
 import ./groups
 import ./marching_order
 import ./parades
-import ./requests
+import ./requests { Request }
 import ./standing
 
 // Only these functions write. Before you add one, see that it keeps the accepted requests in
@@ -59,6 +59,29 @@ claim before decisions.record(_, _, request, status, refusal) inside db.change {
 claim before decisions.record(_, _, request, status, _) inside db.change {
   (any requests.find(_, _) returned found { found == request })
     and not (request.status is :accepted and status is :declined)
+}
+
+// A change of band is about a request as that transaction has read it. It never makes a promise or
+// takes one back, and no refusal goes along.
+claim before band_change.record(_, _, request, moved) inside db.change {
+  (any requests.behind_own_band(_, _) returned found { found == request })
+    and moved
+      == Request { ..request, other_id: moved.other_id, status: moved.status, refusal: none }
+    and if request.status is :accepted {
+      moved.status is :accepted
+    } else {
+      moved.status is :pending
+    }
+}
+
+// On every route, a promise only moves to another band if it can be kept there, along with the
+// parade's other accepted requests as the same transaction has read them.
+claim before band_change.record(_, _, _, moved) inside db.change {
+  moved.status is :pending or any groups.by_seniority(_, parade) returned entered {
+    parade == moved.parade_id and any requests.accepted(_, same_parade) returned promised {
+      same_parade == parade and band_change.can_be_kept(moved.as_promise(), entered, promised)
+    }
+  }
 }
 
 // On every route, an edition is only saved if it's right for its parade's settings, groups and

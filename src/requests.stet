@@ -41,6 +41,9 @@ pub data Request is Json, Row {
 pub Request is row_ids.Searchable { skip refusal }
 
 pub fn Request.as_promise(self) -> Promise {
+  claim result.request_id == @id.value and result.kind == @kind
+  claim result.group_id == @group_id and result.other_id == @other_id
+
   Promise { request_id: @id.value, group_id: @group_id, kind: @kind, other_id: @other_id }
 }
 
