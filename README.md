@@ -55,6 +55,21 @@ of hundreds of groups can reach. A group may then also have `undecided_positions
 neither found to be possible nor ruled out. A position that's in neither list is impossible. The
 field is left out when all of the group's positions are settled, and the order never depends on it.
 
+## Changing a band
+A marshal gives a group another band in one call, which may change other fields too:
+
+    call /parades/1/groups --json '{"name": "Fanfaren", "kind": "band", "length_m": 16, "since_year": 2000}'
+    call /groups/2 -X PATCH --json '{"band_id": 4}'
+
+If the group has a `directly_behind` request, that keeps its `id` and now names the new band. A pending
+or accepted one keeps its status. A refused or declined one becomes pending, without a `refusal`.
+No other request changes, and nor does an edition, so look at `published` afterwards. Giving the same
+band again does nothing to the request, and a `band_id` of null gets 409 until it's withdrawn.
+
+An accepted request may be impossible to keep behind the new band, as when another group is promised
+that place. The call then gets 409 `contradiction` with the chain, as an accept would, and neither the
+entry nor the request changes. Withdraw a request in the chain, or the group's own, and try again.
+
 ## Editions
 The order changes with every entry, so publish it before handing out assembly points:
 
@@ -145,6 +160,15 @@ requests that were read from the database:
 - Requests that can all be kept still can after a withdrawal, a drop-out or a new group. That the
   SQL makes just those changes is only tested.
 
+**Proved of a change of band** (src/main.stet and src/band_change.stet), for the rows that were read:
+- On every route, an accepted request only moves to another band if some order keeps it there along
+  with the parade's other accepted ones.
+- A request that moves keeps its id, its group and its kind. It stays accepted if it was, and is
+  otherwise pending. It has no refusal.
+- A move is only called a contradiction if the request is accepted, and then with a chain of other
+  accepted requests that rules it out. Finding the group's request, moving it just when the band
+  changes, and the reply are only tested.
+
 **Proved of editions** (src/main.stet, src/editions.stet, src/moves.stet and src/standing.stet), for
 the rows that were read at one moment, given that no two groups share an id:
 - On every route, an edition is only saved if it has every group exactly once, honors every accepted
@@ -164,8 +188,11 @@ statement reads or writes, and they end before a reply is written as JSON.
 **Checked on every call.** If one of these failed, the call would get a 500 and save nothing:
 - A refusal's chain and the possible positions come from searches that aren't proved. What's said of
   them above holds because proved code checks each answer.
-- The database refuses a commit that accepts a request which contradicts the accepted ones, even
-  from another program. That rule is SQL (src/database.stet), and is tested against the model below.
+- The database refuses a commit that accepts a request, or moves an accepted one, so that it
+  contradicts the others, even from another program. That rule is SQL (src/database.stet), and its
+  accepts are tested against the model below. It also refuses to move an `ahead_of` request.
+- The database refuses a commit that leaves a `directly_behind` request naming any but the group's own
+  band, so neither can change without the other. This one gives 409.
 - The database refuses to update or delete an edition, or to skip or repeat a number.
 
 **Only tested:**
@@ -173,13 +200,15 @@ statement reads or writes, and they end before a reply is written as JSON.
   needless link, and that no possible position is missing. Positions are also tested on parades of
   nine blocks.
 - The running server against that model, through random seasons of decisions, withdrawals,
-  drop-outs, changed entries, editions and restarts. The requests, the order and whether the edition
-  stands are compared after each change, and every edition is read again at the end.
+  drop-outs, changed entries and bands, editions and restarts. The requests, the order and whether the
+  edition stands are compared after each change, and every edition is read again at the end.
 - When publishing is refused, that marshals who publish at once make one edition, even on two copies,
   and that a retry under its key gets the same edition, even after a crash or at the largest size.
 - On the running server: who may do what, the words of a refusal, an accept that races a withdrawal,
   a drop-out or a decline, and that requests accepted at the same time can't contradict each other,
   even with crashes or two copies.
+- A change of band that races an accept, another such change, a new request or publishing, and one
+  that meets a crash or is repeated under its key.
 - That a new token ends the last one on every route, even for a call that's still being sent.
   That it ends no other account's, and that `GET /healthz` answers without the database.
 - Parades of 500 groups, with up to 125,000 promises, get their answers within the server's limits.
