@@ -134,8 +134,11 @@ MARSHAL_TOKEN, change that too.
 answers 200 while that is down.
 
 ## What's proved, and what's only tested
-**Proved of the order's reply** (`draw_up` in src/marching_order.stet), for the groups and accepted
-requests that were read from the database:
+The proofs start from the rows that a call has read. That the SQL reads and saves the right rows, and
+that the answer is written correctly as JSON, are only tested. No proof rules out that a call fails,
+with a 500 or another error.
+
+**Proved of the order's reply** (`draw_up` in src/marching_order.stet):
 - It has every group exactly once, and honors every accepted request.
 - Its blocks are that order, cut wherever no request ties a group to the one directly ahead.
 - No order that keeps every promise puts a group further forward without putting a more senior group
@@ -152,47 +155,49 @@ requests that were read from the database:
 
 **Proved of the decisions** (src/main.stet, src/lineup.stet and src/changes.stet):
 - Lining up never says that there's no order when there is one.
-- On every route, a request is only saved as accepted if some order keeps it along with the accepted
-  ones that were read for its parade. It's only saved as refused if none does, and then with a chain
-  of accepted requests that rules it out. One that was read as accepted is never declined.
-- An accept never declines. It answers 200 if the request is then accepted, and otherwise 409. That
-  it doesn't just fail, and what its reply's body says, are only tested.
-- Requests that can all be kept still can after a withdrawal, a drop-out or a new group. That the
-  SQL makes just those changes is only tested.
+- On every route, a request is only saved as accepted if some order keeps it along with its parade's
+  accepted ones. It's only saved as refused if none does, and then with a chain of accepted requests
+  that rules it out. An accepted request is never declined.
+- Unless it fails, a call to accept a request leaves it accepted and answers 200, or leaves it refused
+  and answers 409. The reply's body is only tested.
+- Requests that can all be kept still can after a withdrawal, a drop-out or a new group.
 
-**Proved of a change of band** (src/main.stet and src/band_change.stet), for the rows that were read:
+**Proved of a change of band** (src/main.stet and src/band_change.stet):
 - On every route, an accepted request only moves to another band if some order keeps it there along
   with the parade's other accepted ones.
 - A request that moves keeps its id, its group and its kind. It stays accepted if it was, and is
   otherwise pending. It has no refusal.
 - A move is only called a contradiction if the request is accepted, and then with a chain of other
-  accepted requests that rules it out. Finding the group's request, moving it just when the band
-  changes, and the reply are only tested.
+  accepted requests that rules it out.
 
-**Proved of editions** (src/main.stet, src/editions.stet, src/moves.stet and src/standing.stet), for
-the rows that were read at one moment, given that no two groups share an id:
+Those rules are about the request that moves. That it moves exactly when the entry gets another band,
+that no other request changes, and what the reply says, are only tested.
+
+**Proved of editions** (src/main.stet, src/editions.stet, src/moves.stet and src/standing.stet),
+given that no two groups share an id:
 - On every route, an edition is only saved if it has every group exactly once, honors every accepted
   request, and has exact assembly points, length and warnings.
 - An edition is never said to stand if it lacks an entered group, or its remaining groups break a
   promise, or any two of them are closer than the gap at their published points. Nor if horses are
-  near drums, at those points or closed up, without a warning at that distance or less.
+  near drums, at those points or once the holes have closed, and the edition has no warning for that
+  pair at that distance or less.
 - It's only said not to stand if a reason is listed, and each listed reason is true. That the lists
   are complete and sorted, and what's in `dropped_out`, are only tested.
-- A kept sequence is followed just as seniority would be, with newcomers ranked after it. The changes
-  between two editions name exactly the groups that are new, gone or moved, by ascending id. That
-  both go by the latest edition, and that a sequence is kept just when asked, are only tested.
+- An order that's drawn up from a kept sequence follows it just as it would seniority, with newcomers
+  ranked after it.
+- Comparing two editions names exactly the groups that are new, gone or moved, by ascending id.
 
-The proofs are about calls that return, so they don't rule out a 500. They can't see which rows a
-statement reads or writes, and they end before a reply is written as JSON.
+How publishing uses those last two is only tested: that it keeps the latest edition's sequence when
+asked and otherwise follows seniority, and that its `changes` lead from that edition to the new one.
 
 **Checked on every call.** If one of these failed, the call would get a 500 and save nothing:
-- A refusal's chain and the possible positions come from searches that aren't proved. What's said of
-  them above holds because proved code checks each answer.
+- The possible positions, and the chain that refuses an accept or a change of band, come from searches
+  that aren't proved. What's said of them above holds because proved code checks each answer.
 - The database refuses a commit that accepts a request, or moves an accepted one, so that it
   contradicts the others, even from another program. That rule is SQL (src/database.stet), and its
   accepts are tested against the model below. It also refuses to move an `ahead_of` request.
 - The database refuses a commit that leaves a `directly_behind` request naming any but the group's own
-  band, so neither can change without the other. This one gives 409.
+  band, so neither can change without the other. This gives 409 rather than 500.
 - The database refuses to update or delete an edition, or to skip or repeat a number.
 
 **Only tested:**
