@@ -33,3 +33,37 @@
 5. **Possible positions can be incomplete with few requests to march ahead.** 250 groups, as 25 blocks
    of eight and 50 lone groups that each wait for two blocks, left 8,005 `undecided_positions`. The
    reply says so, and none of the random parades had any.
+
+## 2027-01-08, at fb3b9cb: no bug found
+
+A second look at the same code, in places that the review above left out.
+
+**Tried on the built server**
+- 1,500 parades of up to 94 groups in up to 17 blocks, against a separate exact model. The order, the
+  possible positions and a `keep_sequence` edition with a newcomer always agreed. Each of about 2,300
+  refusals had a true chain with no needless link.
+- 252 parades of up to 500 groups, mostly of equal blocks with a few lone groups. None had undecided
+  positions, and the slowest order took 0.3 s.
+- 1,952 cut connections to the database, 727 of them just after a commit. Those calls got 503, or
+  now and then 500. Retried under their keys, none was lost or done twice. A change that waited on
+  another session's lock got 503 after 30 s and saved nothing.
+- Upgrading the databases of 5fc34d4 and cc73a59 while the old build was still serving, and then a
+  dump and restore. Entries, requests, tokens, kept replies and editions all came through.
+- Up to 64 callers entering, asking, accepting and dropping out in one full parade, 499 groups racing
+  for one band, and 32 reads of the largest edition at once. None got a 5xx, and no 501st group got in.
+- Accepts among 124,000 promises, with the database's statistics stale in two ways, took under 0.4 s.
+- Paging through 500 editions from racing publishers, a change of leader, and odd patches and names.
+
+**For the owner to decide.** README.md or NOTES.md allows each of these, and each was seen. The five
+above are still open.
+1. **`keep_sequence` can move far more groups, though README.md offers it to move fewer.** After an
+   edition of 50 groups, the second was deleted and entered again, as after a slip. With
+   `keep_sequence` it ranked last, and the next edition had 50 `changes`. With `{}` it had two. The
+   marshal can't preview a kept sequence, and an edition can't be taken back.
+2. **An accept ignores its `Idempotency-Key`, so a late retry can undo a decline.** An accept was
+   refused with 409. The request was then declined, and the promise in its way withdrawn. The same
+   accept under the same key now got 200, and made the promise. README.md offers keys only for calls
+   that create something, but a decline and a change to an entry honor them too.
+3. **Groups that swap names aren't told.** Funken and Jecken were published, and then given each
+   other's names, as when two entries were mixed up. The edition still stood, with each name at the
+   other's assembly point, and the next edition had no `changes`.
