@@ -1,6 +1,6 @@
 import keys
 import tasks
-import server/scenarios { Reply }
+import server/scenarios { Reply, TestClient, kill, start }
 import ./scene {
   Account, add_deputy, add_leader, issue_token, marshal, server_keys, with_server, with_token,
 }
@@ -28,16 +28,57 @@ test "a new token ends the last one" {
   })
 }
 
-test "a token that a marshal issued outlasts their lock-out, until its own account gets a new one" {
-  with_server(() => {
-    deputy = add_deputy()
-    spare = with_token("spare", deputy.client.post("/accounts/1/token", "").text_at("token"))
-    expect issue_token(deputy.id).status() == 201
-    expect deputy.client.get("/accounts").status() == 401
-    expect spare.get("/accounts").status() == 200
+fn ask_for_token(issuer: TestClient, account_id: Int) -> Reply {
+  issuer.post("/accounts/{account_id}/token", "")
+}
 
-    expect issue_token(1).status() == 201
-    expect spare.get("/accounts").status() == 401
+// Returns a client that has the new token.
+fn issued(issuer: TestClient, account_id: Int) -> TestClient {
+  reply = ask_for_token(issuer, account_id)
+  expect reply.status() == 201
+  with_token("account {account_id}", reply.text_at("token"))
+}
+
+fn works(client: TestClient) -> Bool {
+  status = client.get("/parades").status()
+  expect status is 200 | 401
+  status == 200
+}
+
+test "a marshal can't issue another marshal's token, and their lock-out ends those they issued" {
+  with_server(() => {
+    (second, third) = (add_deputy("Second"), add_deputy("Third"))
+    (a, b) = (add_leader("A"), add_leader("B"))
+    for id in [1, third.id] { expect ask_for_token(second.client, id).status() == 403 }
+    expect works(third.client) and ask_for_token(second.client, 99).status() == 404
+
+    a_by_second = issued(second.client, a.id)
+    renewed = issued(second.client, second.id)
+    expect not works(second.client) and works(a_by_second)
+
+    kill()
+    start([])
+    successor = issued(marshal(), second.id)
+    expect not works(renewed) and not works(a_by_second)
+    expect works(b.client) and works(third.client) and works(successor)
+  })
+}
+
+test "a lock-out spares what MARSHAL_TOKEN issued, and the first account's token is like any other" {
+  with_server(() => {
+    (second, third) = (add_deputy("Second"), add_deputy("Third"))
+    (a, b) = (add_leader("A"), add_leader("B"))
+    _ = issued(second.client, a.id)
+    a_latest = issued(marshal(), a.id)
+    _ = issued(marshal(), second.id)
+    expect works(a_latest)
+
+    first = issued(marshal(), 1)
+    expect ask_for_token(first, third.id).status() == 403
+    b_by_first = issued(first, b.id)
+    _ = issued(marshal(), 1)
+    expect not works(b_by_first)
+    expect works(a_latest) and works(third.client) and works(marshal())
   })
 }
 

@@ -32,7 +32,7 @@ fn add_account(name: Str, role: Str) -> Account {
 }
 
 pub fn add_leader(name: Str) -> Account { add_account(name, "leader") }
-pub fn add_deputy() -> Account { add_account("deputy", "marshal") }
+pub fn add_deputy(name: Str = "deputy") -> Account { add_account(name, "marshal") }
 
 pub fn issue_token(account_id: Int) -> Reply { marshal().post("/accounts/{account_id}/token", "") }
 
