@@ -1,4 +1,5 @@
 import keys
+import random
 import tasks
 import server/scenarios { Reply, TestClient, kill, start }
 import ./scene {
@@ -127,5 +128,61 @@ test "a lock-out holds, however it races the account's own call for a token" {
     )
 
     expect with_token("successor", lock_out.text_at("token")).get("/accounts").status() == 200
+  })
+}
+
+test "a token that's issued during its issuer's lock-out is either refused or ended" {
+  set_time_limit(120s)
+  has_issued_before = each(false, true)
+  with_server(() => {
+    (deputy, ann) = (add_deputy(), add_leader("ann"))
+    if has_issued_before { _ = issued(deputy.client, ann.id) }
+    (late, lock_out) = simulate(
+      only: [],
+      () => tasks.all(() => ask_for_token(deputy.client, ann.id), () => issue_token(deputy.id)),
+    )
+
+    expect lock_out.status() == 201
+    expect late.status() == 401 or not works(with_token("ann", late.text_at("token")))
+  })
+}
+
+// ## Tokens that are issued with other tokens, at random
+
+data Token {
+  client: TestClient,
+  account_id: Int,
+  issuers: List<Int>,  // the accounts whose tokens led to this one, starting from MARSHAL_TOKEN
+}
+
+test "a lock-out ends every token that the marshal could have got hold of, and no other" {
+  set_time_limit(120s)
+  with_server(() => {
+    marshals = [1, add_deputy("Second").id, add_deputy("Third").id]
+    leaders = [add_leader("A").id, add_leader("B").id]
+    var rng = random.new(11), live = List<Token>(), ended_by_lock_outs = 0
+    for _ in 0..300 {
+      account_id = 1 + rng.below(marshals.size + leaders.size)
+      var next = live.filter(token => token.account_id != account_id)
+      if rng.below(4) > 0 and rng.choice(live) is some(used) {
+        is_theirs_to_issue = account_id == used.account_id or leaders.has(account_id)
+        if not (marshals.has(used.account_id) and is_theirs_to_issue) {
+          expect ask_for_token(used.client, account_id).status() == 403
+          continue
+        }
+
+        issuers = used.issuers + [used.account_id]
+        next.push(Token { client: issued(used.client, account_id), account_id, issuers })
+      } else {
+        ended_by_lock_outs += next.count(token => token.issuers.has(account_id))
+        next.retain(token => not token.issuers.has(account_id))
+        next.push(Token { client: issued(marshal(), account_id), account_id, issuers: [] })
+      }
+
+      for token in live + next { expect works(token.client) == next.has(token) }
+      live = next
+    }
+
+    expect ended_by_lock_outs >= 10
   })
 }
