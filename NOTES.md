@@ -32,6 +32,8 @@
 14. A parade's editions are numbered from 1, with none skipped or repeated.
 15. A request to march directly behind always names the group's own band.
 16. A group's entry and that request change together, or neither does.
+17. Once a marshal is locked out, no token that they issued works, unless it's from before issuers
+    were recorded.
 
 ## Other rules
 **Groups**
@@ -86,8 +88,9 @@
 
 **Accounts**
 - Every member may read every parade, group and request. Only marshals see the accounts.
-- An account is locked out by issuing a new token and not handing it over. MARSHAL_TOKEN always
-  signs in as the first account, and only ends when that setting is changed.
-- A lock-out ends only that account's token. Any marshal can issue a token for any account,
-  including the first, and those go on working.
+- MARSHAL_TOKEN always signs in as the first account, and only ends when that setting is changed.
+  A token that's issued for the first account is like any other marshal's.
+- Every marshal's token that MARSHAL_TOKEN issues counts as a lock-out, even if it's handed over.
+- A leader's token goes by who issued it, and not by who issued the account's earlier ones.
+- Any marshal may add a marshal's account, but it has no token until MARSHAL_TOKEN issues one.
 - Members' calls aren't limited.

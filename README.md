@@ -105,7 +105,7 @@ Each takes a bearer token, apart from `GET /healthz`. A member is any leader or 
 | Route | Who | Body, or what it does |
 |-|-|-|
 | `POST /accounts`, `GET /accounts` | marshal | `name`, and a `role` of `leader` or `marshal` |
-| `POST /accounts/:id/token` | marshal | Issues the account's token, and ends its last one |
+| `POST /accounts/:id/token` | marshal | Issues the account's token, and ends its last one. Another marshal's needs MARSHAL_TOKEN |
 | `POST /parades`, `PATCH /parades/:id` | marshal | `name`, `gap_m`, and optionally `drum_distance_m` |
 | `POST /parades/:id/groups`, `PATCH /groups/:id` | marshal | `name`, `length_m`, `since_year`, a `kind` of `band`, `dancers`, `riders` or `float`, and optionally `leader_id`, `band_id`, `has_horses` and `has_drums` |
 | `DELETE /groups/:id` | marshal | The group drops out |
@@ -125,10 +125,17 @@ A page of requests may end early if its refusals have very long chains.
 A request that creates a parade, a group, a request, an edition or an account can safely be retried
 with the same `Idempotency-Key` header, for a day.
 
-To lock an account out, issue it a new token and don't hand that over. This ends only that account's
-token. A marshal can issue tokens for any account, so after locking out one who isn't trusted, issue
-new tokens for all the accounts, including the first and any that they added. If they know
-MARSHAL_TOKEN, change that too.
+A marshal may issue their own token and any leader's. Only MARSHAL_TOKEN itself may issue another
+marshal's, and any other token gets 403 for that.
+
+To lock an account out, issue it a new token and don't hand that over. When MARSHAL_TOKEN issues a
+marshal's token, the leaders' tokens that this marshal issued end too. A marshal who renews their own
+token by using it ends no other.
+
+A lock-out has a limit. Tokens that were issued with MARSHAL_TOKEN itself go on working, and so do all
+from before the service recorded their issuers (the migration `add_token_issuer`). If the marshal may
+know any of those, issue new ones for those accounts. If they know MARSHAL_TOKEN, change that too.
+An older build records no issuers, so stop its copies when you upgrade.
 
 `GET /healthz` says only that the server is running. It says nothing of the database, and still
 answers 200 while that is down.
@@ -215,7 +222,8 @@ asked and otherwise follows seniority, and that its `changes` lead from that edi
 - A change of band that races an accept, another such change, a new request or publishing, and one
   that meets a crash or is repeated under its key.
 - That a new token ends the last one on every route, even for a call that's still being sent.
-  That it ends no other account's, and that `GET /healthz` answers without the database.
+  That a lock-out ends just the tokens that the marshal issued, even one that races it.
+- That `GET /healthz` answers without the database.
 - Parades of 500 groups, with up to 125,000 promises, get their answers within the server's limits.
   Timed by hand, most take under a second, and the slowest puzzle of positions about three.
   One's order is compared with a second model's, and two puzzles must keep their count of positions.

@@ -68,14 +68,15 @@ pub Member is verbs.Caller<Login> {
   }
 }
 
-pub check Marshal {}
+// The account is none for MARSHAL_TOKEN itself, which no lock-out can end.
+pub check Marshal { pub readonly account_id: Int? }
 
 pub Marshal is verbs.Caller<Login> {
   checks = ["current token"]
 
   fn admit(take by: Staff<Login>, _given: (), edit tx: Tx) -> Marshal {
     by.id.confirm(edit tx)
-    Marshal {}
+    Marshal { account_id: if by.id.token_hash is none { none } else { by.id.account_id } }
   }
 }
 
@@ -91,6 +92,12 @@ pub Accounts is row_ids.Table {
 }
 
 pub fn editable_accounts(_: Marshal) -> sql.Writable<Accounts, sql.Everyone> { Accounts.rows() }
+
+// The accounts whose tokens the caller may issue. Only MARSHAL_TOKEN may issue another marshal's.
+pub fn issuable_accounts(marshal: Marshal) -> sql.Writable<Accounts, sql.Everyone> {
+  own_id = marshal.account_id else return Accounts.rows()
+  Accounts.rows().where("role = 'leader' or id = {own_id}")
+}
 
 pub type Parades {}
 Parades is tables.Shared { name = "parade" }

@@ -1,4 +1,5 @@
 // A marshal adds the accounts of leaders and of other marshals, and hands out their tokens.
+import error
 import json { Json }
 import sql { Row }
 import server/auth
@@ -32,11 +33,27 @@ fn add_account(marshal: Marshal, edit tx: Tx, new: NewAccount) -> Created<Accoun
     """)))
 }
 
-// The account's last token stops working. `must_change` fails with 404 if no row matches.
-fn replace_token(marshal: Marshal, edit tx: Tx, id: Int) -> http.Response {
+// The account's last token stops working.
+fn replace_token(marshal: Marshal, edit tx: Tx, id: Id<Accounts>) -> http.Response {
+  account = error.found(tx.find<Account>(access.editable_accounts(marshal), id))
+  issuable = access.issuable_accounts(marshal)
+
+  // A leader's token can issue no other, so there's no chain to follow.
+  is_lock_out = marshal.account_id is none and account.role is :marshal
+  if is_lock_out {
+    tx.execute(
+      "update {issuable} set token_hash = null, token_issuer_id = null where token_issuer_id = {id}"
+    )
+  }
+
   token = auth.new_token()
-  tx.must_change(
-    "update {access.editable_accounts(marshal)} set token_hash = {token.hash} where id = {id}"
-  )
+  replaced = tx.execute_one<Int>("""
+    update {issuable} set token_hash = {token.hash}, token_issuer_id = {marshal.account_id}
+    where id = {id} returning id
+    """)
+  if replaced is none {
+    fail error.forbidden("Only MARSHAL_TOKEN issues another marshal's token.")
+  }
+
   http.json_with_token(201, "token", token)
 }

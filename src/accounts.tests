@@ -1,7 +1,11 @@
 import keys
 import random
 import tasks
+import server/db { Schema }
 import server/scenarios { Reply, TestClient, kill, start }
+import server/test_db
+import ./database
+import ./main
 import ./scene {
   Account, add_deputy, add_leader, issue_token, marshal, server_keys, with_server, with_token,
 }
@@ -80,6 +84,21 @@ test "a lock-out spares what MARSHAL_TOKEN issued, and the first account's token
     _ = issued(marshal(), 1)
     expect not works(b_by_first)
     expect works(a_latest) and works(third.client) and works(marshal())
+  })
+}
+
+test "tokens from before their issuers were recorded outlast every other account's lock-out" {
+  before_token_issuer = database.Migrations.steps[..16]
+  old_accounts: Sql = """
+    insert into account (name, role, token_hash) values
+      ('Second', 'marshal', sha256(repeat('2', 64)::bytea)),
+      ('A', 'leader', sha256(repeat('a', 64)::bytea))
+    """
+  test_db.run(main.main, before_token_issuer, inserts: [old_accounts], () => {
+    (second, a) = (with_token("Second", "2".repeat(64)), with_token("A", "a".repeat(64)))
+    expect issue_token(1).status() == 201 and works(second)
+    expect issue_token(2).status() == 201 and not works(second)
+    expect works(a)
   })
 }
 

@@ -178,5 +178,15 @@ pub Migrations is db.Schema {
       "request",
       "new.other_id = old.other_id or old.kind = 'directly_behind'",
     ),
+
+    // The marshal whose lock-out ends the token. It's null if MARSHAL_TOKEN issued it, or if it's
+    // older than this step.
+    db.step(
+      "add_token_issuer",
+      """
+        alter table account add column token_issuer_id bigint references account;
+        create index account_by_token_issuer on account (token_issuer_id)
+        """,
+    ),
   ]
 }
