@@ -1,31 +1,20 @@
-import json { Json }
+import json
 import keys
 import tasks
 import server/scenarios { Reply }
+import ./five_groups { fanfaren, funken, jecken, kapelle, paenz, with_five_groups }
 import ./scene {
-  add_leader, add_parade, ask, asked, decide, entered, entry, marshal, publish_order, server_keys,
-  with_server,
+  add_leader, add_parade, ask, asked, assembly, decide, entered, entry, live_order, marshal,
+  publish_order, server_keys, whole_parade,
 }
 
 with scenarios, Keys, keys.KeyChecks = server_keys()
-
-const funken = 1
-const kapelle = 2
-const fanfaren = 3
-const jecken = 4
-const paenz = 5
 
 // Pänz have asked to march directly behind Kapelle.
 const the_request = 1
 
 fn with_two_bands(scene: fn()) {
-  with_server(() => {
-    parade = add_parade()
-    expect entered(parade, entry("Funken", "dancers", 12, 1823)) == funken
-    expect entered(parade, entry("Kapelle", "band", 20, 1990)) == kapelle
-    expect entered(parade, entry("Fanfaren", "band", 16, 2000)) == fanfaren
-    expect entered(parade, entry("Jecken", "dancers", 8, 2010).put("band_id", kapelle)) == jecken
-    expect entered(parade, entry("Pänz", "dancers", 10, 2020).put("band_id", kapelle)) == paenz
+  with_five_groups(() => {
     expect asked(paenz, "directly_behind", kapelle) == the_request
     scene()
   })
@@ -52,19 +41,6 @@ fn accept(request_id: Int) -> ignorable Int {
 fn state_of(request_id: Int) -> (Int, Text) {
   reply = marshal().get("/requests/{request_id}")
   (reply.int_at("other_id"), reply.text_at("status"))
-}
-
-data Placed is Json { name: Text, assembly_point_m: Int }
-
-fn assembly(reply: Reply) -> Text {
-  places = json.decode<List<Placed>>(reply.json_at("groups"))
-  places.map(place => "{place.name} {place.assembly_point_m}").join(", ")
-}
-
-fn live_order() -> Text { assembly(marshal().get("/parades/1/order")) }
-
-fn whole_parade() -> List<Text> {
-  ["groups", "requests", "order"].map(list => marshal().get("/parades/1/{list}").body)
 }
 
 // ## The ticket's cases

@@ -2,8 +2,8 @@ import keys
 import tasks
 import server/scenarios { Reply, anonymous, kill, start }
 import ./scene {
-  add_deputy, add_leader, add_parade, asked, decide, entered, entry, marshal, publish_order,
-  server_keys,
+  add_deputy, add_leader, add_parade, asked, assembly, decide, entered, entry, marshal,
+  publish_order, server_keys,
 }
 import ./societies {
   Society, change_entry, change_settings, drop_out, promise, enter_garde, with_first_edition,
@@ -11,12 +11,6 @@ import ./societies {
 }
 
 with scenarios, Keys, keys.KeyChecks = server_keys()
-
-// Each group's name and assembly point.
-fn assembly(edition: Reply) -> Text {
-  places = json.decode<Layout>(edition.body).groups
-  places.map(place => "{place.name} {place.assembly_point_m}").join(", ")
-}
 
 fn changes(edition: Reply) -> List<Move> { json.decode<List<Move>>(edition.json_at("changes")) }
 fn refusal(reply: Reply) -> Text { "{reply.status()} {reply.text_at("code")}" }

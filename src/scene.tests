@@ -1,6 +1,6 @@
 // Helpers for the tests that run the real server, beside an empty database and on a simulated
 // network and clock.
-import json
+import json { Json }
 import keys { FakeKeys }
 import server/db { Schema }
 import server/scenarios { Reply, TestClient, as_user }
@@ -73,4 +73,18 @@ pub fn decide(request_id: Int, decision: Str) -> Reply {
 
 pub fn publish_order(parade_id: Int = 1, body: Str = `{}`) -> Reply {
   marshal().post("/parades/{parade_id}/editions", body)
+}
+
+data Placed is Json { name: Text, assembly_point_m: Int }
+
+// Each group's name and assembly point, in an order or an edition.
+pub fn assembly(reply: Reply) -> Text {
+  places = json.decode<List<Placed>>(reply.json_at("groups"))
+  places.map(place => "{place.name} {place.assembly_point_m}").join(", ")
+}
+
+pub fn live_order() -> Text { assembly(marshal().get("/parades/1/order")) }
+
+pub fn whole_parade() -> List<Text> {
+  ["groups", "requests", "order"].map(list => marshal().get("/parades/1/{list}").body)
 }
