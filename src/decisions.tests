@@ -1,8 +1,10 @@
 import keys
 import tasks
 import server/scenarios { kill, start }
+import ./five_groups { funken, jecken, paenz, with_five_groups }
 import ./scene {
-  add_leader, add_parade, ask, asked, decide, entered, entry, marshal, server_keys, with_server,
+  accept_under, add_leader, add_parade, ask, asked, decide, entered, entry, live_order, marshal,
+  server_keys, with_server,
 }
 
 with scenarios, Keys, keys.KeyChecks = server_keys()
@@ -136,5 +138,31 @@ test "a decline that races an accept never takes the promise back" {
     )
     expect replies[0].status() == 200 and replies[1].status() is 200 | 409
     expect count_with("accepted") == 1
+  })
+}
+
+// ## Retries
+
+fn status_of(request_id: Int) -> Text { marshal().get("/requests/{request_id}").text_at("status") }
+
+test "a late retry of a refused accept gets the same refusal, and doesn't undo a decline" {
+  with_five_groups(() => {
+    (obstacle, id) = (asked(funken, "ahead_of", paenz), asked(paenz, "ahead_of", funken))
+    expect decide(obstacle, "accept").status() == 200
+    first = accept_under("k", id)
+    expect first.status() == 409 and first.text_at("code") == "contradiction"
+    expect decide(id, "decline").status() == 200
+    expect marshal().delete("/requests/{obstacle}").status() == 204
+    kill()
+    start([])
+
+    retry = accept_under("k", id)
+    expect retry.status() == 409 and retry.body == first.body
+    expect status_of(id) == "declined" and live_order().starts_with("Funken 0")
+    other = accept_under("k", asked(funken, "ahead_of", jecken))
+    expect other.status() == 409 and other.text_at("code") == "key_reused"
+
+    expect accept_under("new", id).status() == 200
+    expect live_order() == "Pänz 0, Funken 15, Kapelle 32, Fanfaren 57, Jecken 78"
   })
 }

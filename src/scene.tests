@@ -71,6 +71,10 @@ pub fn decide(request_id: Int, decision: Str) -> Reply {
   marshal().post("/requests/{request_id}/{decision}", "")
 }
 
+pub fn accept_under(key: Str, request_id: Int) -> Reply {
+  marshal().with_header("idempotency-key", key).post("/requests/{request_id}/accept", "")
+}
+
 pub fn publish_order(parade_id: Int = 1, body: Str = `{}`) -> Reply {
   marshal().post("/parades/{parade_id}/editions", body)
 }
