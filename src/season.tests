@@ -7,7 +7,8 @@ import server/scenarios { Reply, kill, start }
 import ./model
 import ./promises { Promise, RequestKind }
 import ./scene {
-  add_parade, ask, decide, entered, entry, marshal, publish_order, server_keys, with_server,
+  accept_under, add_parade, ask, decide, entered, entry, marshal, publish_order, server_keys,
+  with_server,
 }
 
 with scenarios, Keys, keys.KeyChecks = server_keys()
@@ -27,6 +28,8 @@ data Group {
 
 data Request is Json { id: Int, group_id: Int, kind: RequestKind, other_id: Int, status: Status }
 
+data KeyedAccept { key: Text, request_id: Int, reply: Reply }
+
 data Parade {
   id: Int,
   gap_m: Int = 5,
@@ -34,6 +37,7 @@ data Parade {
   groups: List<Group> = [],
   requests: List<Request> = [],
   editions: List<Edition> = [],
+  keyed_accepts: List<KeyedAccept> = [],
   names_used: Int = 0,
 }
 
@@ -255,6 +259,9 @@ type Outcome =
   | accepted
   | accepted_after_refusal
   | refused
+  | retried
+  | retried_after_decline
+  | retried_once_gone
   | declined
   | already_promised
   | withdrawn
@@ -378,9 +385,17 @@ fn Parade.ask(edit self, group_id: Int, kind: RequestKind, other_id: Int) -> Out
   :asked
 }
 
-fn Parade.accept(edit self, at: Size) -> Outcome {
+fn Parade.send_accept(edit self, request_id: Int, has_key: Bool) -> Reply {
+  if not has_key { return decide(request_id, "accept") }
+  key = "{@id}-{@keyed_accepts.size}"
+  reply = accept_under(key, request_id)
+  @keyed_accepts.push(KeyedAccept { key, request_id, reply })
+  reply
+}
+
+fn Parade.accept(edit self, at: Size, has_key: Bool) -> Outcome {
   (wish, promised) = (@requests[at].as_promise(), @promised())
-  reply = decide(wish.request_id, "accept")
+  reply = @send_accept(wish.request_id, has_key)
   if not model.valid_orders(@by_seniority(), promised + [wish]).is_empty() {
     expect reply.status() == 200
     was = replace(edit @requests[at].status, :accepted)
@@ -390,6 +405,15 @@ fn Parade.accept(edit self, at: Size) -> Outcome {
   @expect_chain(reply, promised, wish)
   @requests[at].status = :refused
   :refused
+}
+
+// Whatever has happened since, it gets the first reply and changes nothing.
+fn Parade.retry(self, first: KeyedAccept) -> Outcome {
+  reply = accept_under(first.key, first.request_id)
+  expect (reply.status(), reply.body) == (first.reply.status(), first.reply.body)
+  request =
+    @requests.first_where(made => made.id == first.request_id) else return :retried_once_gone
+  if request.status is :declined { :retried_after_decline } else { :retried }
 }
 
 fn Parade.decline(edit self, at: Size) -> Outcome {
@@ -437,7 +461,8 @@ fn Parade.change_at_random(edit self, edit rng: random.Rng) -> Outcome {
     return match rng.below(10) {
       0 => @decline(request)
       1 | 2 => @withdraw(request)
-      else => @accept(request)
+      3 | 4 => @accept(request, has_key: false)
+      else => @accept(request, has_key: true)
     }
   }
 
@@ -465,6 +490,10 @@ fn run_season(seed: u64, changes: Size) -> List<Outcome> {
   for turn in 0..changes {
     edit parade = parades[turn % 2]
     outcomes.push(parade.change_at_random(edit rng))
+    if rng.choice(parade.keyed_accepts.last_items(10)) is some(first) {
+      outcomes.push(parade.retry(first))
+    }
+
     parade.expect_on_server()
     if rng.below(10) == 0 { outcomes.push(parade.publish(rng.below(2) == 0)) }
   }
