@@ -34,6 +34,7 @@
 16. A group's entry and that request change together, or neither does.
 17. Once a marshal is locked out, no token that they issued works, unless it's from before issuers
     were recorded.
+18. A retried accept never undoes a later decision, for the day that its key lasts.
 
 ## Other rules
 **Groups**
@@ -57,6 +58,9 @@
 - A change of band is only judged if the request is accepted, and then without the promise about the
   old band. Its refusal calls the groups by their saved names, even if the call gave a new one.
 - A refused or declined request can be accepted later, and is then judged again.
+- A retried accept gets its first reply even once the request has been withdrawn or has moved.
+- A key belongs to the marshal's account, so it outlasts a renewed token.
+- An accept whose token ends just after it's saved gets 409 `already_done`, however it was judged.
 - A refusal shows one chain, as it stood then. There may be others, which show once it's broken.
 
 **The order**

@@ -123,7 +123,9 @@ Each takes a bearer token, apart from `GET /healthz`. A member is any leader or 
 A list has up to `limit` `items`, at most 100. If it has a `next`, pass that as `after` to get more.
 A page of requests may end early if its refusals have very long chains.
 A request that creates a parade, a group, a request, an edition or an account can safely be retried
-with the same `Idempotency-Key` header, for a day.
+with the same `Idempotency-Key` header, for a day. So can an accept: the retry gets the first reply,
+whether 200 or 409 `contradiction`, and changes nothing. Another call under that key gets 409
+`key_reused`. Without a key, or under a new one, the request is judged again.
 
 A marshal may issue their own token and any leader's. Only MARSHAL_TOKEN itself may issue another
 marshal's, and any other token gets 403 for that.
@@ -219,6 +221,8 @@ asked and otherwise follows seniority, and that its `changes` lead from that edi
 - On the running server: who may do what, the words of a refusal, an accept that races a withdrawal,
   a drop-out or a decline, and that requests accepted at the same time can't contradict each other,
   even with crashes or two copies.
+- That a retried accept gets its first reply and changes nothing, throughout the random seasons, after
+  a crash, and with the longest chain.
 - A change of band that races an accept, another such change, a new request or publishing, and one
   that meets a crash or is repeated under its key.
 - That a new token ends the last one on every route, even for a call that's still being sent.

@@ -14,10 +14,11 @@ import ./requests { Refusal, Request, Status }
 import ./verdict
 
 pub fn add_routes(edit router: http.Router<Login>) {
-  // A full parade can have over 100,000 promises to go through. A repeat needs no key, since
-  // accepting a request twice changes nothing.
+  // A full parade can have over 100,000 promises to go through.
   router.with(http.Options { cpu: 2s }, slow => {
-    slow.change("POST /requests/:id/accept", accept, key: :ignored)
+    // `change` would let another call use a refusal's key, and a late retry would then lose its
+    // reply.
+    slow.change_then("POST /requests/:id/accept", accept, show_answer)
   })
 
   router.change("POST /requests/:id/decline", decline)
@@ -30,7 +31,7 @@ pub data Contradiction is Json {
   conflicts_with: List<Promise>,
 }
 
-// No route keeps one for a repeat.
+// A change of band that's refused with one isn't kept for a repeat.
 pub Contradiction is row_ids.Searchable {
   skip error
   skip code
@@ -62,10 +63,14 @@ pub spec fn is_justified(
     and every link in why.conflicts_with { promised.has(link) }
 }
 
+// What an idempotency key remembers. It's the whole reply, since the request may change or go.
+type Answer = yes(Request) | no(Contradiction)
+Answer is Json { is_saved = true }
+
 // The transaction is serializable, so of two requests that contradict each other and are accepted
 // at once, one is run again and then sees the other. A refused or declined request is judged
 // afresh.
-fn accept(marshal: Marshal, edit tx: Tx, id: Id<Requests>) -> http.Response {
+fn accept(marshal: Marshal, edit tx: Tx, id: Id<Requests>) -> http.Noted<db.NoNote, Answer> {
   // Unless it's accepted already, it gets one decision, and main.stet claims that this is right.
   claim record.calls.size <= 1
   claim before record(_, _, _, status, _) { status is :accepted | :refused }
@@ -75,31 +80,40 @@ fn accept(marshal: Marshal, edit tx: Tx, id: Id<Requests>) -> http.Response {
     }
   }
 
-  // The marshal is told yes exactly if it's promised, and a refusal isn't rolled back.
+  // The marshal is told yes exactly if it's promised.
   claim if succeeds {
     is_promised = (any requests.find(_, _) returned found { found.status is :accepted })
       or any record(_, _, _, status, _) returned _ { status is :accepted }
-    if is_promised {
-      result.status == 200
-    } else {
-      result.status == 409 and result.is_saved_refusal
-    }
+    is_promised == (result.reply is :yes(_))
   }
 
   request = requests.find(edit tx, id)
-  if request.status is :accepted { return http.json(200, json.encode(request)) }
+  if request.status is :accepted { return http.Noted { note: (), reply: :yes(request) } }
 
   entered = groups.by_seniority(edit tx, request.parade_id)
   promised = requests.accepted(edit tx, request.parade_id)
   wish = request.as_promise()
-  match verdict.judge(entered.map(group => group.id.value), promised, wish) {
-    :fits(_) => http.json(200, json.encode(record(marshal, edit tx, request, :accepted)))
+  answer: Answer = match verdict.judge(entered.map(group => group.id.value), promised, wish) {
+    :fits(_) => :yes(record(marshal, edit tx, request, :accepted))
     :conflicts_with(chain) => {
       reason = explain(entered, wish, chain)
       _ = record(marshal, edit tx, request, :refused, Refusal { reason, conflicts_with: chain })
-      http.json(409, json.encode(Contradiction { error: reason, conflicts_with: chain }))
-        .as_saved_refusal()
+      :no(Contradiction { error: reason, conflicts_with: chain })
     }
+  }
+
+  http.Noted { note: (), reply: answer }
+}
+
+// This runs once the decision is saved, so a 409 doesn't roll it back.
+fn show_answer(_: Marshal, edit _tx: Tx, answer: Answer) -> http.Response? {
+  claim if succeeds {
+    result?.status == if answer is :yes(_) { 200 } else { 409 }
+  }
+
+  match answer {
+    :yes(request) => http.json(200, json.encode(request))
+    :no(why) => http.json(409, json.encode(why))
   }
 }
 

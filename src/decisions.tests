@@ -3,8 +3,8 @@ import tasks
 import server/scenarios { kill, start }
 import ./five_groups { funken, jecken, paenz, with_five_groups }
 import ./scene {
-  accept_under, add_leader, add_parade, ask, asked, decide, entered, entry, live_order, marshal,
-  server_keys, with_server,
+  accept_under, add_deputy, add_leader, add_parade, ask, asked, decide, entered, entry, live_order,
+  marshal, server_keys, with_server, with_token,
 }
 
 with scenarios, Keys, keys.KeyChecks = server_keys()
@@ -161,8 +161,59 @@ test "a late retry of a refused accept gets the same refusal, and doesn't undo a
     expect status_of(id) == "declined" and live_order().starts_with("Funken 0")
     other = accept_under("k", asked(funken, "ahead_of", jecken))
     expect other.status() == 409 and other.text_at("code") == "key_reused"
+    decline = marshal().with_header("idempotency-key", "k").post("/requests/{id}/decline", "")
+    expect decline.text_at("code") == "key_reused"
 
     expect accept_under("new", id).status() == 200
     expect live_order() == "Pänz 0, Funken 15, Kapelle 32, Fanfaren 57, Jecken 78"
+  })
+}
+
+test "an accept's 200 is repeated for a day, even if it changed nothing or the request has gone" {
+  with_five_groups(() => {
+    id = asked(paenz, "ahead_of", funken)
+    first = accept_under("first", id)
+    expect first.status() == 200 and accept_under("second", id).body == first.body
+    expect marshal().delete("/requests/{id}").status() == 204
+
+    scenarios.move_clock(23h)
+    for key in ["first", "second"] {
+      retry = accept_under(key, id)
+      expect retry.status() == 200 and retry.body == first.body
+    }
+
+    expect count_with("accepted") == 0
+    scenarios.move_clock(2h)
+    expect accept_under("first", id).status() == 404
+  })
+}
+
+test "a marshal's retry gets the first reply after they've renewed their token" {
+  with_five_groups(() => {
+    (deputy, id) = (add_deputy(), asked(paenz, "ahead_of", funken))
+    first = deputy.client.with_header("idempotency-key", "k").post("/requests/{id}/accept", "")
+    expect marshal().delete("/requests/{id}").status() == 204
+    token = deputy.client.post("/accounts/{deputy.id}/token", "").text_at("token")
+    renewed = with_token("deputy", token).with_header("idempotency-key", "k")
+    expect renewed.post("/requests/{id}/accept", "").body == first.body
+  })
+}
+
+test "whatever fails, a refusal that was saved is the one that a retry gets" {
+  set_time_limit(5m)
+  with_five_groups(() => {
+    (obstacle, id) = (asked(funken, "ahead_of", paenz), asked(paenz, "ahead_of", funken))
+    expect decide(obstacle, "accept").status() == 200
+    twins = simulate(() => tasks.map_index(2, _ => accept_under("k", id)))
+    was_judged = status_of(id) == "refused"
+    expect decide(id, "decline").status() == 200
+    expect marshal().delete("/requests/{obstacle}").status() == 204
+
+    retry = accept_under("k", id)
+    expect retry.status() == if was_judged { 409 } else { 200 }
+    expect status_of(id) == if was_judged { "declined" } else { "accepted" }
+    for twin in twins {
+      if twin.end is :status(409) { expect twin.body == retry.body }
+    }
   })
 }

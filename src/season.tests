@@ -490,10 +490,8 @@ fn run_season(seed: u64, changes: Size) -> List<Outcome> {
   for turn in 0..changes {
     edit parade = parades[turn % 2]
     outcomes.push(parade.change_at_random(edit rng))
-    if rng.choice(parade.keyed_accepts.last_items(10)) is some(first) {
-      outcomes.push(parade.retry(first))
-    }
-
+    recent = parade.keyed_accepts.last_items(11)
+    if not recent.is_empty() { outcomes.push(parade.retry(recent[turn % recent.size])) }
     parade.expect_on_server()
     if rng.below(10) == 0 { outcomes.push(parade.publish(rng.below(2) == 0)) }
   }

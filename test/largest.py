@@ -198,8 +198,9 @@ def a_page_of_long_refusals():
     for rear in groups[-10:]:
         for front in groups[:10]:
             request = create(f"/groups/{rear}/requests", kind="ahead_of", other_id=front)
-            status, reply = call("POST", f"/requests/{request}/accept")
-            assert status == 409
+            path, key = f"/requests/{request}/accept", f"accept-{request}"
+            status, reply = call("POST", path, key=key)
+            assert status == 409 and call("POST", path, key=key) == (409, reply)
             refusals[request] = dict(reason=reply["error"], conflicts_with=reply["conflicts_with"])
 
     # However the pages are cut, each list has everything once, and whole.
