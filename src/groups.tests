@@ -1,7 +1,11 @@
 import keys
 import tasks
 import server/scenarios
-import ./scene { entered, add_leader, add_parade, enter, entry, marshal, server_keys, with_server }
+import ./five_groups { fanfaren, jecken, kapelle, paenz, with_five_groups }
+import ./scene {
+  add_leader, add_parade, asked, decide, enter, entered, entry, live_order, marshal, server_keys,
+  whole_parade, with_server,
+}
 
 with scenarios, Keys, keys.KeyChecks = server_keys()
 
@@ -64,5 +68,58 @@ test "a group's own band is another band in its parade" {
 
     expect marshal().delete("/groups/{band}").status() == 204
     expect not marshal().get("/groups/{dancers}").contains("band_id")
+  })
+}
+
+// ## A band that's promised
+
+fn promised(group_id: Int, kind: Str, other_id: Int) -> ignorable Int {
+  id = asked(group_id, kind, other_id)
+  expect decide(id, "accept").status() == 200
+  id
+}
+
+fn give_band(group_id: Int, band_id: Int) {
+  patch = json.object().put("band_id", band_id).finish()
+  expect marshal().patch("/groups/{group_id}", patch).status() == 200
+}
+
+fn expect_promised_to(follower: Str, band_id: Int) {
+  before = whole_parade()
+  reply = marshal().delete("/groups/{band_id}")
+  expect reply.status() == 409 and reply.text_at("code") == "band_promised"
+  expect reply.text_at("error")
+    == "{follower} is promised the place directly behind this band. "
+      + "Change its band or withdraw its request first."
+  expect whole_parade() == before
+}
+
+test "a band can't drop out until the group that's promised the place behind it has another" {
+  with_five_groups(() => {
+    promise = promised(paenz, "directly_behind", kapelle)
+    pending = asked(jecken, "directly_behind", kapelle)
+    expect_promised_to("Pänz", kapelle)
+
+    give_band(paenz, fanfaren)
+    expect marshal().delete("/groups/{kapelle}").status() == 204
+    expect marshal().get("/requests/{promise}").text_at("status") == "accepted"
+    expect marshal().get("/requests/{pending}").status() == 404
+    expect live_order() == "Funken 0, Fanfaren 17, Pänz 38, Jecken 53"
+  })
+}
+
+test "once that promise is withdrawn, a band takes its other promises along" {
+  with_five_groups(() => {
+    give_band(kapelle, fanfaren)
+    promised(kapelle, "directly_behind", fanfaren)
+    promised(jecken, "ahead_of", kapelle)
+    promise = promised(paenz, "directly_behind", kapelle)
+    expect_promised_to("Pänz", kapelle)
+    expect_promised_to("Kapelle", fanfaren)
+
+    expect marshal().delete("/requests/{promise}").status() == 204
+    expect marshal().delete("/groups/{kapelle}").status() == 204
+    expect marshal().get("/parades/1/requests").int_at("items.size") == 0
+    expect live_order() == "Funken 0, Fanfaren 17, Jecken 38, Pänz 51"
   })
 }
