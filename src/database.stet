@@ -188,5 +188,16 @@ pub Migrations is db.Schema {
         create index account_by_token_issuer on account (token_issuer_id)
         """,
     ),
+
+    // A promise to follow a band can be withdrawn, or go with the group that asked for it.
+    db_rules.on_delete(
+      "promise_never_goes_with_band",
+      "request",
+      """
+        old.status <> 'accepted' or old.kind <> 'directly_behind'
+          or exists (select 1 from parade_group band where band.id = old.other_id)
+          or not exists (select 1 from parade_group asker where asker.id = old.group_id)
+        """,
+    ),
   ]
 }

@@ -155,6 +155,19 @@ test "a request only names another group along with a change of band, and if it 
   })
 }
 
+fn delete_group(id: Int) {
+  db.transaction(tx => tx.execute("delete from parade_group where id = {id}"))
+}
+
+test "a promise to follow a band can go with its own group, but not with the band" {
+  test_db.connect(connection => with db.Pool = db.new_pool(), db.Db = connection {
+    add_six_bands()
+    for wish in [behind(20, 10), ahead(30, 10)] { expect accept_unjudged(wish) }
+    expect delete_group(10) fails error.Error { status: 500, .. }
+    for id in [20, 10] { delete_group(id) }
+  })
+}
+
 fn add_edition(number: Int) {
   db.transaction(
     tx => tx.execute(

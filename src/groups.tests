@@ -123,3 +123,17 @@ test "once that promise is withdrawn, a band takes its other promises along" {
     expect live_order() == "Funken 0, Fanfaren 17, Jecken 38, Pänz 51"
   })
 }
+
+test "of an accept and its band's drop-out at once, exactly one goes through" {
+  set_time_limit(120s)
+  with_five_groups(() => {
+    id = asked(paenz, "directly_behind", kapelle)
+    (decision, drop_out) = simulate(
+      only: [],
+      () => tasks.all(() => decide(id, "accept"), () => marshal().delete("/groups/{kapelle}")),
+    )
+
+    statuses = (decision.status(), drop_out.status(), marshal().get("/requests/{id}").status())
+    expect statuses is (200, 409, 200) | (404, 204, 404)
+  })
+}

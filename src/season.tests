@@ -252,6 +252,7 @@ type Outcome =
   | promise_moved
   | request_reopened
   | band_refused
+  | band_promised
   | dropped_out
   | dropped_out_with_promises
   | asked
@@ -361,8 +362,15 @@ fn Parade.expect_chain(self, reply: Reply, promised: [Promise], wish: Promise) {
 }
 
 fn Parade.drop_out(edit self, at: Size) -> Outcome {
-  (id, promises_before) = (@groups.remove(at).id, @promised().size)
-  expect marshal().delete("/groups/{id}").status() == 204
+  (id, promises_before) = (@groups[at].id, @promised().size)
+  reply = marshal().delete("/groups/{id}")
+  if @promised().any(promise => promise.kind is :directly_behind and promise.other_id == id) {
+    expect reply.status() == 409 and reply.text_at("code") == "band_promised"
+    return :band_promised
+  }
+
+  expect reply.status() == 204
+  _ = @groups.remove(at)
   @requests.retain(request => request.group_id != id and request.other_id != id)
   for edit group in @groups {
     if group.band_id == id { group.band_id = none }
