@@ -35,6 +35,7 @@
 17. Once a marshal is locked out, no token that they issued works, unless it's from before issuers
     were recorded.
 18. A retried accept never undoes a later decision, for the day that its key lasts.
+19. An accepted request to march directly behind a band never ends because that band drops out.
 
 ## Other rules
 **Groups**
@@ -45,7 +46,8 @@
 - The marshal names a group's own band in its entry. Several groups may share a band, and a band may
   have a band of its own, so a block can have any length.
 - A group's own band is another band in its parade, and can't change its kind while it's named so.
-- A group that drops out takes along its requests, and those of others that name it.
+- A group that drops out takes along its requests, and those of others that name it. Rule 19 is
+  all that stops a drop-out, and that refusal doesn't use up an `Idempotency-Key`.
 
 **Requests**
 - "Ahead of" means anywhere ahead. Only accepted requests bind, so pending ones may contradict.

@@ -70,6 +70,10 @@ An accepted request may be impossible to keep behind the new band, as when anoth
 that place. The call then gets 409 `contradiction` with the chain, as an accept would, and neither the
 entry nor the request changes. Withdraw a request in the chain, or the group's own, and try again.
 
+A band can't drop out while another group has an accepted request to march directly behind it.
+Deleting it gets 409 `band_promised`, which names that group, and changes nothing. Change that group's
+band or withdraw its request first.
+
 ## Editions
 The order changes with every entry, so publish it before handing out assembly points:
 
@@ -108,7 +112,7 @@ Each takes a bearer token, apart from `GET /healthz`. A member is any leader or 
 | `POST /accounts/:id/token` | marshal | Issues the account's token, and ends its last one. Another marshal's needs MARSHAL_TOKEN |
 | `POST /parades`, `PATCH /parades/:id` | marshal | `name`, `gap_m`, and optionally `drum_distance_m` |
 | `POST /parades/:id/groups`, `PATCH /groups/:id` | marshal | `name`, `length_m`, `since_year`, a `kind` of `band`, `dancers`, `riders` or `float`, and optionally `leader_id`, `band_id`, `has_horses` and `has_drums` |
-| `DELETE /groups/:id` | marshal | The group drops out |
+| `DELETE /groups/:id` | marshal | The group drops out, unless another is promised the place directly behind it |
 | `POST /groups/:id/requests` | its leader, or a marshal | `other_id`, and a `kind` of `ahead_of` or `directly_behind` |
 | `DELETE /requests/:id` | its leader, or a marshal | Withdraws it, even once it's accepted |
 | `POST /requests/:id/accept` | marshal | Accepts it, or refuses it with 409 and saves why |
@@ -207,6 +211,8 @@ asked and otherwise follows seniority, and that its `changes` lead from that edi
   accepts are tested against the model below. It also refuses to move an `ahead_of` request.
 - The database refuses a commit that leaves a `directly_behind` request naming any but the group's own
   band, so neither can change without the other. This gives 409 rather than 500.
+- The database refuses a commit that deletes a band along with a remaining group's promise to march
+  directly behind it.
 - The database refuses to update or delete an edition, or to skip or repeat a number.
 
 **Only tested:**
@@ -223,6 +229,7 @@ asked and otherwise follows seniority, and that its `changes` lead from that edi
   even with crashes or two copies.
 - That a retried accept gets its first reply and changes nothing, throughout the random seasons, after
   a crash, and with the longest chain.
+- That just a promised band's drop-out gets `band_promised`, even if it races the accept.
 - A change of band that races an accept, another such change, a new request or publishing, and one
   that meets a crash or is repeated under its key.
 - That a new token ends the last one on every route, even for a call that's still being sent.

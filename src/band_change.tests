@@ -112,6 +112,8 @@ test "the old band keeps its other followers, and can drop out without the moved
     accept(theirs)
     expect live_order() == "Funken 0, Kapelle 17, Jecken 42, Fanfaren 55, Pänz 76"
 
+    expect marshal().delete("/groups/{kapelle}").text_at("code") == "band_promised"
+    expect marshal().delete("/requests/{theirs}").status() == 204
     expect marshal().delete("/groups/{kapelle}").status() == 204
     expect state_of(the_request) == (fanfaren, "accepted")
     expect live_order() == "Funken 0, Fanfaren 17, Pänz 38, Jecken 53"

@@ -131,8 +131,24 @@ fn change_group(
   :changed(after)
 }
 
-fn remove_group(marshal: Marshal, edit tx: Tx, id: Id<Groups>) {
+// An error's message is logged, so it couldn't have a group's name.
+data BandPromised is Json { error: Text, code: Text = "band_promised" }
+
+fn remove_group(marshal: Marshal, edit tx: Tx, id: Id<Groups>) -> http.Response {
+  follower = tx.one<Text>("""
+    select asker.name from {access.requests()} promise
+    join {access.groups()} asker on asker.id = promise.group_id
+    where promise.other_id = {id} and promise.kind = 'directly_behind' and promise.status = 'accepted'
+    """)
+
+  if follower is some(name) {
+    why = "{name} is promised the place directly behind this band. "
+      + "Change its band or withdraw its request first."
+    return http.json(409, json.encode(BandPromised { error: why }))
+  }
+
   tx.must_change("delete from {access.editable_groups(marshal)} where id = {id}")
+  http.empty(204)
 }
 
 // The database would refuse these too, but without saying what's wrong. `own_id` is none for a new

@@ -124,6 +124,16 @@ test "once that promise is withdrawn, a band takes its other promises along" {
   })
 }
 
+test "a refused drop-out doesn't use up its key, and one that's done is repeated" {
+  with_five_groups(() => {
+    promised(paenz, "directly_behind", kapelle)
+    keyed = marshal().with_header("idempotency-key", "k")
+    expect keyed.delete("/groups/{kapelle}").text_at("code") == "band_promised"
+    expect marshal().delete("/groups/{paenz}").status() == 204
+    for _ in 0..2 { expect keyed.delete("/groups/{kapelle}").status() == 204 }
+  })
+}
+
 test "of an accept and its band's drop-out at once, exactly one goes through" {
   set_time_limit(120s)
   with_five_groups(() => {

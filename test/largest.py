@@ -104,7 +104,10 @@ def a_promise_for_every_pair():
     assert [place["group_id"] for place in order["groups"]] == groups
     assert all(place["possible_positions"] == [place["position"]] for place in order["groups"])
     assert len(read(f"/parades/{parade}/requests?status=refused")["items"]) == 1
-    assert timed("a group drops out", "DELETE", f"/groups/{groups[0]}")[0] == 204
+    status, reply = timed("a promised band stays", "DELETE", f"/groups/{groups[0]}")
+    assert (status, reply["code"]) == (409, "band_promised") and order["groups"][1]["name"] in reply["error"]
+    for group in (groups[1], groups[0]):
+        assert timed("a group drops out", "DELETE", f"/groups/{group}")[0] == 204
 
 
 def bands_change_among_every_promise():
