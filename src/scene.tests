@@ -57,6 +57,11 @@ pub fn entered(parade_id: Int, take body: json.Writer) -> Int {
   enter(parade_id, body).int_at("id")
 }
 
+pub fn rename(group_id: Int, name: Str) {
+  patch = json.object().put("name", name).finish()
+  expect marshal().patch("/groups/{group_id}", patch).status() == 200
+}
+
 pub fn ask(client: TestClient, group_id: Int, kind: Str, other_id: Int) -> Reply {
   body = json.object().put("kind", kind).put("other_id", other_id).finish()
   client.post("/groups/{group_id}/requests", body)

@@ -1,6 +1,9 @@
 import keys
 import server/scenarios { anonymous, kill, start }
-import ./scene { add_leader, asked, decide, entered, entry, marshal, publish_order, server_keys }
+import ./five_groups { funken, jecken, kapelle, paenz, with_five_groups }
+import ./scene {
+  add_leader, asked, assembly, decide, entered, entry, marshal, publish_order, rename, server_keys,
+}
 import ./societies {
   Society, change_entry, change_settings, drop_out, enter_garde, promise, with_first_edition,
   with_six_societies,
@@ -142,5 +145,45 @@ test "an edition stands when all have dropped out, and a group that returns is a
     expect findings() == "stands, dropped_out [1,2,3,4,5,6]"
     again = entered(1, entry("Funken", "dancers", 12, 1823))
     expect findings() == "falls, dropped_out [1,2,3,4,5,6], unplaced [{again}]"
+  })
+}
+
+// ## Names that change hands
+
+test "groups that swap names are misnamed, and the next edition tells both" {
+  with_five_groups(() => {
+    first = publish_order()
+    rename(funken, "Third")
+    rename(jecken, "Funken")
+    rename(funken, "Jecken")
+    expect marshal().get("/parades/1/editions/1").body == first.body
+    expect findings() == "falls, misnamed [{funken},{jecken}]"
+
+    second = publish_order()
+    expect assembly(second) == "Jecken 0, Kapelle 17, Fanfaren 42, Funken 63, Pänz 76"
+    expect findings() == "stands" and second.int_at("changes.size") == 2
+    expect second.json_at("changes.0")
+      == `{"group_id":1,"was":{"position":1,"assembly_point_m":0},`
+        + `"now":{"position":1,"assembly_point_m":0}}`
+    expect second.json_at("changes.1")
+      == `{"group_id":4,"was":{"position":4,"assembly_point_m":63},`
+        + `"now":{"position":4,"assembly_point_m":63}}`
+  })
+}
+
+test "a group is misnamed if it takes a dropped-out group's name, but not by any other new name" {
+  with_five_groups(() => {
+    expect publish_order().status() == 201
+    rename(funken, "Rote Funken")
+    rename(kapelle, "KAPELLE")
+    expect marshal().delete("/groups/{jecken}").status() == 204
+    expect findings() == "stands, dropped_out [{jecken}]"
+    rename(paenz, "JECKEN")
+    expect findings() == "falls, dropped_out [{jecken}], misnamed [{paenz}]"
+
+    expect publish_order().json_at("changes")
+      == `[{"group_id":4,"was":{"position":4,"assembly_point_m":63}},`
+        + `{"group_id":5,"was":{"position":5,"assembly_point_m":76},`
+        + `"now":{"position":4,"assembly_point_m":63}}]`
   })
 }
