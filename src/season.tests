@@ -7,8 +7,8 @@ import server/scenarios { Reply, kill, start }
 import ./model
 import ./promises { Promise, RequestKind }
 import ./scene {
-  accept_under, add_parade, ask, decide, entered, entry, marshal, publish_order, server_keys,
-  with_server,
+  accept_under, add_parade, ask, decide, entered, entry, marshal, publish_order, rename,
+  server_keys, with_server,
 }
 
 with scenarios, Keys, keys.KeyChecks = server_keys()
@@ -18,6 +18,7 @@ type Status = pending | accepted | refused | declined
 
 data Group {
   id: Int,
+  name: Text,
   kind: Kind,
   length_m: Int,
   since_year: Int,
@@ -32,13 +33,13 @@ data KeyedAccept { key: Text, request_id: Int, reply: Reply }
 
 data Parade {
   id: Int,
+  name_rng: random.Rng,
   gap_m: Int = 5,
   drum_distance_m: Int = 30,
   groups: List<Group> = [],
   requests: List<Request> = [],
   editions: List<Edition> = [],
   keyed_accepts: List<KeyedAccept> = [],
-  names_used: Int = 0,
 }
 
 // ## What the server should show
@@ -137,7 +138,7 @@ fn Parade.expect_on_server(self) {
 
 // ## What it should publish
 
-data FixedPlace { position: Int, group_id: Int, assembly_point_m: Int, length_m: Int }
+data FixedPlace { position: Int, group_id: Int, name: Text, assembly_point_m: Int, length_m: Int }
 data Whereabouts { position: Int, assembly_point_m: Int }
 data Move { group_id: Int, was: Whereabouts?, now: Whereabouts? }
 
@@ -153,6 +154,7 @@ data Standing is Json {
   edition: Edition,
   dropped_out: List<Int>,
   unplaced: List<Int>,
+  misnamed: List<Int>,
   broken_requests: List<Int>,
   too_long: List<Int>,
   new_warnings: List<Warning>,
@@ -162,6 +164,19 @@ data Standing is Json {
 fn whereabouts(places: [FixedPlace], id: Int) -> Whereabouts? {
   place = try places.first_where(each => each.group_id == id)
   Whereabouts { position: place.position, assembly_point_m: place.assembly_point_m }
+}
+
+fn is_same_name(a: Str, b: Str) -> Bool { a.trim().replace("Ä", "ä") == b.trim().replace("Ä", "ä") }
+
+fn Parade.name_of(self, id: Int) -> Text? { @groups.first_where(group => group.id == id)?.name }
+
+fn Parade.misnamed(self, places: [FixedPlace]) -> List<Int> {
+  remaining = @groups.filter(group => whereabouts(places, group.id) is not none)
+  remaining
+    .filter(group => {
+      places.any(place => is_same_name(place.name, group.name) and place.group_id != group.id)
+    })
+    .map(group => group.id)
 }
 
 fn Parade.next_edition(self, keep_sequence: Bool) -> Edition {
@@ -175,6 +190,7 @@ fn Parade.next_edition(self, keep_sequence: Bool) -> Edition {
   groups = order.groups.map(place => FixedPlace {
     position: place.position,
     group_id: place.group_id,
+    name: @name_of(place.group_id) else panic("an order only has entered groups"),
     assembly_point_m: place.assembly_point_m,
     length_m: place.length_m,
   })
@@ -182,7 +198,7 @@ fn Parade.next_edition(self, keep_sequence: Bool) -> Edition {
   var changes = List<Move>()
   for place in (before + groups).sorted_by(each => each.group_id) {
     (was, now) = (whereabouts(before, place.group_id), whereabouts(groups, place.group_id))
-    if was != now {
+    if was != now or @misnamed(before).has(place.group_id) {
       changes.push_unique(Move { group_id: place.group_id, was, now })
     }
   }
@@ -229,14 +245,16 @@ fn Parade.standing(self, edition: Edition) -> Standing {
     given.is_empty() or given[0].distance_m > needed.distance_m
   })
 
+  misnamed = @misnamed(edition.groups)
   Standing {
     edition,
     dropped_out: dropped_out.sorted(),
     unplaced,
+    misnamed,
     broken_requests: broken.map(promise => promise.request_id),
     too_long: too_long.sorted(),
     new_warnings,
-    stands: unplaced.size + broken.size + too_long.size + new_warnings.size == 0,
+    stands: unplaced.size + misnamed.size + broken.size + too_long.size + new_warnings.size == 0,
   }
 }
 
@@ -246,6 +264,8 @@ fn Parade.standing(self, edition: Edition) -> Standing {
 type Outcome =
   | skipped
   | entered
+  | renamed
+  | misnamed
   | entry_changed
   | entry_is_bound
   | request_moved
@@ -287,15 +307,34 @@ fn pick_override(edit rng: random.Rng) -> Bool? {
   if rng.below(2) == 0 { none } else { rng.below(2) == 0 }
 }
 
+// There are few names, so that they often change hands, and each has several spellings.
+fn Parade.pick_name(edit self, own_id: Int?) -> Text {
+  loop {
+    name = ["ä", "Ä", " ä"][@name_rng.below(3)] + "{@name_rng.below(6)}"
+    if @groups.all(group => group.id == own_id or not is_same_name(group.name, name)) {
+      return name
+    }
+  }
+}
+
+fn Parade.rename_one(edit self) -> Outcome {
+  at = @name_rng.below(@groups.size)
+  id = @groups[at].id
+  @groups[at].name = @pick_name(id)
+  rename(id, @groups[at].name)
+  if @editions.last() is some(last) and @misnamed(last.groups).has(id) {
+    :misnamed
+  } else {
+    :renamed
+  }
+}
+
 fn Parade.enter(edit self, edit rng: random.Rng) -> Outcome {
   (kind, length_m, since_year) = (pick_kind(edit rng), 1 + rng.below(20), 1900 + rng.below(3))
   band_id = @pick_band(edit rng, none)
-  @names_used += 1
-  id = entered(
-    @id,
-    entry("Group {@names_used}", kind.name, length_m, since_year).put("band_id", band_id),
-  )
-  @groups.push(Group { id, kind, length_m, since_year, band_id })
+  name = @pick_name(none)
+  id = entered(@id, entry(name, kind.name, length_m, since_year).put("band_id", band_id))
+  @groups.push(Group { id, name, kind, length_m, since_year, band_id })
   :entered
 }
 
@@ -493,11 +532,13 @@ fn Parade.change_at_random(edit self, edit rng: random.Rng) -> Outcome {
 
 // There are two parades, so that one's groups or requests would be noticed in the other.
 fn run_season(seed: u64, changes: Size) -> List<Outcome> {
-  var rng = random.new(seed), parades = [Parade { id: add_parade() }, Parade { id: add_parade() }]
+  var rng = random.new(seed)
+  var parades = [seed, ~seed].map(each => Parade { id: add_parade(), name_rng: random.new(each) })
   var outcomes = List<Outcome>()
   for turn in 0..changes {
     edit parade = parades[turn % 2]
     outcomes.push(parade.change_at_random(edit rng))
+    if turn % 7 == 0 { outcomes.push(parade.rename_one()) }
     recent = parade.keyed_accepts.last_items(11)
     if not recent.is_empty() { outcomes.push(parade.retry(recent[turn % recent.size])) }
     parade.expect_on_server()

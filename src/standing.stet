@@ -10,6 +10,7 @@ import ./access { Login, Member, Parades }
 import ./editions { Edition }
 import ./groups { Group }
 import ./layout { Layout, Place, brings_drums, brings_horses }
+import ./names { misleads }
 import ./parades { Parade }
 import ./promises { GroupId, Promise, honors, honors_all }
 import ./requests
@@ -76,6 +77,13 @@ fn compare(edition: Layout, parade: Parade, entered: [Group], promised: [Promise
   }
 
   claim if result.stands { honors_all(order, promised) }
+
+  // It sends nobody who goes by their name to another group's point.
+  claim if result.stands {
+    every group in entered {
+      not misleads(edition.groups, group.id.value, group.entry.value.name)
+    }
+  }
 
   // Nor does it bring horses near drums without a warning, once the holes have closed.
   claim if result.stands {
