@@ -36,6 +36,7 @@
     were recorded.
 18. A retried accept never undoes a later decision, for the day that its key lasts.
 19. An accepted request to march directly behind a band never ends because that band drops out.
+20. An edition is never said to stand while it gives a remaining group's name to another group.
 
 ## Other rules
 **Groups**
@@ -84,7 +85,8 @@
 - An edition shows the parade as the call found it. A change that races it shows in `published`.
 - A parade whose groups have all dropped out gets `no_groups`, and its latest edition stands.
 - A new name or length makes a new edition possible, but isn't among its `changes` unless a group
-  moves. A new name doesn't stop an edition from standing.
+  moves or is `misnamed`. No other new name stops an edition from standing.
+- A group that the edition lacks is only `unplaced`, whatever its name.
 - A group that drops out and is entered again is a new group, even under the same name.
 - `keep_sequence` yields to the accepted requests, as seniority does, and isn't remembered.
 - `new_warnings` are sorted by where the horses stand among the remaining groups, and then the drums.

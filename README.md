@@ -82,7 +82,8 @@ The order changes with every entry, so publish it before handing out assembly po
 An edition has its `number` in the parade, `published_at` in UTC, and the order's `groups`,
 `length_m` and `warnings`, without possible positions. Its `changes` say who must be told: each group
 that's new, is gone, or has another position or assembly point than in the edition before. A new
-group has no `was`, and one that's gone has no `now`.
+group has no `was`, and one that's gone has no `now`. A group that was `misnamed` (below) is among
+them too, even if its `was` and `now` are equal.
 
     {"group_id": 3, "was": {"position": 3, "assembly_point_m": 42}, "now": {"position": 2, "assembly_point_m": 25}}
 
@@ -92,12 +93,14 @@ close. Publishing gets 409 `no_groups` for an empty parade, and 409 `unchanged` 
 warnings would be the latest edition's. It locks nothing, and the live order goes on as before.
 
 `GET /parades/:id/published` gives the latest `edition`, or 404 `not_published`, and compares it with
-the parade as it is now. Its remaining groups are those that are still entered.
+the parade as it is now. Its remaining groups are those that are still entered. Names are compared
+as for `name_taken`, whatever their case and the spaces around them.
 
 | Field | What it has |
 |-|-|
 | `dropped_out` | The ids of the edition's groups that are gone |
 | `unplaced` | The ids of entered groups that it lacks |
+| `misnamed` | The ids of remaining groups whose current name it gave to another group, even one that's gone |
 | `broken_requests` | The ids of accepted requests that name an unplaced group, or that the remaining groups' sequence doesn't keep |
 | `too_long` | The ids of remaining groups that now leave less than the gap before the next one's published point |
 | `new_warnings` | The warnings that the remaining groups would get closed up, if the edition didn't give them, or gave a greater distance |
@@ -193,12 +196,13 @@ given that no two groups share an id:
 - An edition is never said to stand if it lacks an entered group, or its remaining groups break a
   promise, or any two of them are closer than the gap at their published points. Nor if horses are
   near drums, at those points or once the holes have closed, and the edition has no warning for that
-  pair at that distance or less.
+  pair at that distance or less. Nor if it gives a remaining group's name to another group.
 - It's only said not to stand if a reason is listed, and each listed reason is true. That the lists
   are complete and sorted, and what's in `dropped_out`, are only tested.
 - An order that's drawn up from a kept sequence follows it just as it would seniority, with newcomers
   ranked after it.
-- Comparing two editions names exactly the groups that are new, gone or moved, by ascending id.
+- Comparing two editions names exactly the groups that are new, gone, moved or misnamed, each once and
+  by ascending id.
 
 How publishing uses those last two is only tested: that it keeps the latest edition's sequence when
 asked and otherwise follows seniority, and that its `changes` lead from that edition to the new one.

@@ -1,6 +1,7 @@
 // Who must be told when one edition follows another.
 import json { Json }
 import ./layout { Place }
+import ./names { is_misnamed }
 import ./promises { GroupId }
 
 pub data Whereabouts { position: Int, assembly_point_m: Int }
@@ -10,15 +11,16 @@ pub data Move { group_id: GroupId, was: Whereabouts?, now: Whereabouts? }
 pub Move is Json { is_saved = true }
 
 pub fn between(before: [Place], after: [Place]) -> List<Move> {
-  // Whoever is new, is gone or stands elsewhere is told, once, and nobody else is.
+  // Whoever is new, is gone, stands elsewhere or is misnamed is told, once, and nobody else is.
   claim every place in before + after {
-    if whereabouts(before, place.group_id) != whereabouts(after, place.group_id) {
+    if whereabouts(before, place.group_id) != whereabouts(after, place.group_id)
+        or is_misnamed(place.group_id, before, after) {
       any move in result { move.group_id == place.group_id }
     }
   }
 
   claim every move in result {
-    move.was != move.now
+    (move.was != move.now or is_misnamed(move.group_id, before, after))
       and shows(before, move.group_id, move.was)
       and shows(after, move.group_id, move.now)
   }
@@ -35,7 +37,8 @@ pub fn between(before: [Place], after: [Place]) -> List<Move> {
     every earlier in 0..at { everyone[earlier].group_id < everyone[at].group_id }
   }
 
-  everyone.filter(move => move.was != move.now)
+  misnamed = names.misnamed(before, after)
+  everyone.filter(move => move.was != move.now or misnamed.has(move.group_id))
 }
 
 fn whereabouts(places: [Place], id: GroupId) -> Whereabouts? {

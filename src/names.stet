@@ -12,3 +12,25 @@ pub spec fn misleads(places: [Place], group_id: GroupId, name: Str) -> Bool {
     place.group_id != group_id and is_same_name(place.name, name)
   }
 }
+
+// The groups that have a place in both, and now go by a name that was published for another.
+pub fn misnamed(published: [Place], now: [Place]) -> List<GroupId> {
+  claim every id in result { is_misnamed(id, published, now) }
+  claim every place in now {
+    if is_misnamed(place.group_id, published, now) { result.has(place.group_id) }
+  }
+
+  owners = published.map(place => (place.group_id, unicode.name_key(place.name)))
+  now
+    .filter(place => {
+      key = unicode.name_key(place.name)
+      owners.any(owner => owner.0 == place.group_id)
+        and owners.any(owner => owner.0 != place.group_id and owner.1 == key)
+    })
+    .map(place => place.group_id)
+}
+
+pub spec fn is_misnamed(id: GroupId, published: [Place], now: [Place]) -> Bool {
+  (any place in published { place.group_id == id })
+    and any place in now { place.group_id == id and misleads(published, id, place.name) }
+}

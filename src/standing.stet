@@ -27,6 +27,7 @@ pub fn add_routes(edit router: http.Router<Login>) {
 data Standing is Json {
   dropped_out: List<GroupId>,
   unplaced: List<GroupId>,
+  misnamed: List<GroupId>,
   broken_requests: List<Int>,
   too_long: List<GroupId>,
   new_warnings: List<Warning>,
@@ -79,7 +80,7 @@ fn compare(edition: Layout, parade: Parade, entered: [Group], promised: [Promise
   claim if result.stands { honors_all(order, promised) }
 
   // It sends nobody who goes by their name to another group's point.
-  claim if result.stands {
+  claim if result.stands and has_unique_ids {
     every group in entered {
       not misleads(edition.groups, group.id.value, group.entry.value.name)
     }
@@ -100,11 +101,18 @@ fn compare(edition: Layout, parade: Parade, entered: [Group], promised: [Promise
   // It only falls for a reason that's listed, and each reason is true.
   claim result.stands
     == (result.unplaced.size
+        + result.misnamed.size
         + result.broken_requests.size
         + result.too_long.size
         + result.new_warnings.size
       == 0)
   claim every id in result.unplaced { is_entered(id, entered) and not order.has(id) }
+  claim every id in result.misnamed {
+    order.has(id) and any group in entered {
+      group.id.value == id and misleads(edition.groups, id, group.entry.value.name)
+    }
+  }
+
   claim every id in result.broken_requests { breaks(order, id, promised) }
   claim every id in result.too_long { overruns(id, staying, entered, parade.gap_m) }
   claim every warning in result.new_warnings {
@@ -122,9 +130,11 @@ fn compare(edition: Layout, parade: Parade, entered: [Group], promised: [Promise
   broken_requests = broken_by(sequence, promised).sorted()
   too_long = overrunning(remaining, entered, parade.gap_m).sorted()
   closed_up = layout.lay_out(parade, entered, sequence)
+  misnamed = names.misnamed(edition.groups, closed_up.groups).sorted()
   new_warnings = unwarned(closed_up.warnings, edition.warnings)
 
   stands = unplaced.is_empty()
+    and misnamed.is_empty()
     and broken_requests.is_empty()
     and too_long.is_empty()
     and new_warnings.is_empty()
@@ -134,7 +144,15 @@ fn compare(edition: Layout, parade: Parade, entered: [Group], promised: [Promise
     holes_only_add_distance(remaining, closed_up, edition.warnings, parade, entered)
   }
 
-  Standing { dropped_out, unplaced, broken_requests, too_long, new_warnings, stands }
+  prove if stands and has_unique_ids {
+    every group in entered {
+      not misleads(edition.groups, group.id.value, group.entry.value.name)
+    }
+  } by {
+    names_carry_over(edition.groups, closed_up.groups, parade, entered)
+  }
+
+  Standing { dropped_out, unplaced, misnamed, broken_requests, too_long, new_warnings, stands }
 }
 
 // The requests' ids. No sequence keeps a promise that names a group which it lacks.

@@ -15,7 +15,9 @@ with scenarios, Keys, keys.KeyChecks = server_keys()
 fn findings() -> Text {
   reply = marshal().get("/parades/1/published")
   var text: Text = if reply.json_at("stands") == "true" { "stands" } else { "falls" }
-  for list in ["dropped_out", "unplaced", "broken_requests", "too_long", "new_warnings"] {
+  for list in [
+    "dropped_out", "unplaced", "misnamed", "broken_requests", "too_long", "new_warnings",
+  ] {
     if reply.json_at(list) != "[]" { text.add(", {list} {reply.json_at(list)}") }
   }
 

@@ -1,4 +1,5 @@
-// Why it's enough to measure each gap to the next group, and the warnings with the holes closed.
+// Why it's enough to measure each gap to the next group, and to take the warnings and names with
+// the holes closed.
 part of standing
 
 spec fn leaves_every_gap(places: [Place], entered: [Group], gap_m: Int) -> Bool {
@@ -68,4 +69,15 @@ proof fn stretches_add_up(places: [Place], closed: [Place], rear: Int, gap_m: In
   claim every front in 0..rear { is_stretched(places, closed, front, rear, gap_m) }
 
   if rear > 0 { stretches_add_up(places, closed, rear - 1, gap_m) }
+}
+
+proof fn names_carry_over(published: [Place], closed: [Place], parade: Parade, entered: [Group]) {
+  require entered.all_distinct(group => group.id.value)
+  require layout.has_exact_points(closed, entered, parade.gap_m)
+  require every group in entered { published.map(place => place.group_id).has(group.id.value) }
+  require every group in entered { closed.map(place => place.group_id).has(group.id.value) }
+  require every place in closed { not names.is_misnamed(place.group_id, published, closed) }
+  claim every group in entered {
+    not misleads(published, group.id.value, group.entry.value.name)
+  }
 }
