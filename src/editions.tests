@@ -1,6 +1,7 @@
 import keys
 import tasks
 import server/scenarios { Reply, anonymous, kill, start }
+import ./five_groups { kapelle, with_five_groups }
 import ./scene {
   add_deputy, add_leader, add_parade, asked, assembly, decide, entered, entry, marshal,
   publish_order, server_keys,
@@ -156,6 +157,22 @@ test "a kept sequence closes its holes, and ranks its newcomers by seniority" {
     expect assembly(second)
       == "Funken 0, Reiter 17, Kapelle 37, Jecken 62, Pänz 75, Garde 90, Neue 105"
     expect second.json_at("warnings") == `[{"horses_id":2,"drums_id":4,"distance_m":5}]`
+  })
+}
+
+test "a group that's entered again takes its old rank in a kept sequence, but is otherwise new" {
+  with_five_groups(() => {
+    expect publish_order().status() == 201
+    expect marshal().delete("/groups/{kapelle}").status() == 204
+    (garde, again) = (enter_garde(), entered(1, entry("kapelle", "band", 20, 2025)))
+    published = marshal().get("/parades/1/published")
+    expect ["dropped_out", "unplaced", "misnamed"].map(list => published.json_at(list))
+      == ["[{kapelle}]", "[{garde},{again}]", "[]"]
+
+    second = publish_order(body: keep_sequence)
+    expect assembly(second) == "Funken 0, kapelle 17, Fanfaren 42, Jecken 63, Pänz 76, Garde 91"
+    expect changes(second).map(move => (move.group_id, move.was?.position, move.now?.position))
+      == [(kapelle, some(2), none), (garde, none, some(6)), (again, none, some(2))]
   })
 }
 
