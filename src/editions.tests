@@ -176,6 +176,28 @@ test "a group that's entered again takes its old rank in a kept sequence, but is
   })
 }
 
+data Slip { society: Society, since_year: groups.Year }
+
+test "whichever groups are deleted and entered again, a kept sequence moves nobody" (
+  first: Slip,
+  more: List<Slip>,
+) {
+  set_time_limit(120s)
+  with_first_edition(() => {
+    var ids = Society.all.map(society => society.id())
+    for slip in [first] + more {
+      society = slip.society
+      expect marshal().delete("/groups/{ids[Int(society)]}").status() == 204
+      ids[Int(society)] =
+        entered(1, entry(society.title, society.kind, society.length_m, slip.since_year))
+    }
+
+    second = publish_order(body: keep_sequence)
+    expect assembly(second) == first_assembly
+    expect changes(second).all(move => move.was is none or move.now is none)
+  })
+}
+
 // ## At the same time
 
 fn numbers() -> List<Int> {

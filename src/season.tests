@@ -179,11 +179,23 @@ fn Parade.misnamed(self, places: [FixedPlace]) -> List<Int> {
     .map(group => group.id)
 }
 
+// The position of the dropped-out group whose name this one has, if it has none of its own.
+fn Parade.inherited_position(self, places: [FixedPlace], id: Int) -> Int? {
+  name = try @name_of(id)
+  namesake = try places.first_where(place => is_same_name(place.name, name))
+  if whereabouts(places, id) is not none or @name_of(namesake.group_id) is not none { return none }
+  namesake.position
+}
+
 fn Parade.next_edition(self, keep_sequence: Bool) -> Edition {
   before: List<FixedPlace> = @editions.last()?.groups else []
   var ranked = @by_seniority()
   if keep_sequence {
-    ranked.sort_by(id => whereabouts(before, id)?.position else Int.max_value())
+    ranked.sort_by(
+      id => whereabouts(before, id)?.position
+        else @inherited_position(before, id)
+        else Int.max_value()
+    )
   }
 
   order = @order(ranked)
@@ -291,6 +303,7 @@ type Outcome =
   | restarted
   | published
   | published_against_seniority
+  | published_with_inherited_rank
   | unchanged
 
 fn Parade.pick_band(self, edit rng: random.Rng, own_id: Int?) -> Int? {
@@ -496,7 +509,11 @@ fn Parade.publish(edit self, keep_sequence: Bool) -> Outcome {
 
   expect json.decode<Edition>(reply.body) == next and @standing(next).stands
   is_by_seniority = next == @next_edition(false)
+  has_inherited = keep_sequence
+    and @editions.last() is some(last)
+    and @groups.any(group => @inherited_position(last.groups, group.id) is not none)
   @editions.push(next)
+  if has_inherited { return :published_with_inherited_rank }
   if is_by_seniority { :published } else { :published_against_seniority }
 }
 
