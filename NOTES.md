@@ -23,7 +23,8 @@
 9. No order that keeps every promise puts a group further forward without putting a more senior
    group further back.
 10. Two groups that no accepted request names march by seniority. Here and in rule 9, an edition
-    that's published with `keep_sequence` has the sequence of the one before in place of seniority.
+    that's published with `keep_sequence` has the sequence of the one before in place of seniority,
+    in which a new group stands for the dropped-out one whose name it has.
 11. An edition never changes once it's published, whatever happens to its groups, requests or parade.
 12. When it's published, an edition has every group exactly once, honors every accepted request, and
     has exact assembly points and warnings.
@@ -87,7 +88,8 @@
 - A new name or length makes a new edition possible, but isn't among its `changes` unless a group
   moves or is `misnamed`. No other new name stops an edition from standing.
 - A group that the edition lacks is only `unplaced`, whatever its name.
-- A group that drops out and is entered again is a new group, even under the same name.
+- A group that drops out and is entered again is a new group, even under the same name. It only
+  takes its old rank from the latest edition, so not once another has been published without it.
 - `keep_sequence` yields to the accepted requests, as seniority does, and isn't remembered.
 - `new_warnings` are sorted by where the horses stand among the remaining groups, and then the drums.
 - A warning of one group's horses and another's drums doesn't cover the same two the other way round.

@@ -88,7 +88,8 @@ them too, even if its `was` and `now` are equal.
     {"group_id": 3, "was": {"position": 3, "assembly_point_m": 42}, "now": {"position": 2, "assembly_point_m": 25}}
 
 To move fewer groups, publish with `{"keep_sequence": true}`. The latest edition's sequence then takes
-the place of seniority, and groups that it lacks rank after it, by their real seniority. Holes still
+the place of seniority. A group that it lacks takes the rank of the dropped-out group that has its name
+there, and in all else is a new group. Other new groups rank last, by their real seniority. Holes still
 close. Publishing gets 409 `no_groups` for an empty parade, and 409 `unchanged` if the groups and
 warnings would be the latest edition's. It locks nothing, and the live order goes on as before.
 
@@ -189,8 +190,8 @@ with a 500 or another error.
 Those rules are about the request that moves. That it moves exactly when the entry gets another band,
 that no other request changes, and what the reply says, are only tested.
 
-**Proved of editions** (src/main.stet, src/editions.stet, src/moves.stet and src/standing.stet),
-given that no two groups share an id:
+**Proved of editions** (src/main.stet, src/editions.stet, src/moves.stet, src/names.stet and
+src/standing.stet), given that no two groups share an id, or a name in one edition:
 - On every route, an edition is only saved if it has every group exactly once, honors every accepted
   request, and has exact assembly points, length and warnings.
 - An edition is never said to stand if it lacks an entered group, or its remaining groups break a
@@ -199,8 +200,8 @@ given that no two groups share an id:
   pair at that distance or less. Nor if it gives a remaining group's name to another group.
 - It's only said not to stand if a reason is listed, and each listed reason is true. That the lists
   are complete and sorted, and what's in `dropped_out`, are only tested.
-- An order that's drawn up from a kept sequence follows it just as it would seniority, with newcomers
-  ranked after it.
+- An order that's drawn up from a kept sequence follows it just as it would seniority. A newcomer
+  that has a dropped-out group's name takes its rank, and the others are ranked after it.
 - Comparing two editions names exactly the groups that are new, gone, moved or misnamed, each once and
   by ascending id.
 

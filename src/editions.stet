@@ -12,6 +12,7 @@ import ./groups { Group }
 import ./layout { Layout, has_exact_points, warns_exactly, whole_length }
 import ./lineup { follows_seniority, spares_bystanders }
 import ./moves { Move }
+import ./names
 import ./parades { Parade }
 import ./promises { GroupId, Promise, has_each_once, has_no_repeats, honors_all, place }
 import ./requests
@@ -97,7 +98,7 @@ fn publish(
 
   last = latest(edit tx, id)
   before = last?.layout.value else Layout { groups: [], length_m: 0, warnings: [] }
-  kept = if new.keep_sequence { before.sequence() } else { [] }
+  kept = if new.keep_sequence { names.sequence_to_keep(before.groups, by_seniority) } else { [] }
   after = draft(parade, by_seniority, requests.accepted(edit tx, id), kept)
   if after.groups == before.groups and after.warnings == before.warnings {
     fail error.conflict("The latest edition already has this order.", code: "unchanged")

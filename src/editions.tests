@@ -176,6 +176,17 @@ test "a group that's entered again takes its old rank in a kept sequence, but is
   })
 }
 
+test "a rank only goes from a group that's dropped out, and only to one that the edition lacks" {
+  with_first_edition(() => {
+    drop_out(:reiter)
+    change_entry(:paenz, `{"name":"Reiter"}`)
+    change_entry(:funken, `{"name":"Rote Funken"}`)
+    _ = entered(1, entry("Funken", "dancers", 12, 1823))
+    expect assembly(publish_order(body: keep_sequence))
+      == "Rote Funken 0, Wagen 17, Kapelle 52, Jecken 77, Reiter 90, Funken 105"
+  })
+}
+
 data Slip { society: Society, since_year: groups.Year }
 
 test "whichever groups are deleted and entered again, a kept sequence moves nobody" (

@@ -155,6 +155,26 @@ def editions_with_every_warning_and_promise():
     assert read(f"{editions}/1") == first
 
 
+def every_name_changes_hands():
+    parade, _ = full_parade(gap_m=1000, length_m=1000)
+    editions, published = f"/parades/{parade}/editions", f"/parades/{parade}/published"
+    places = call("POST", editions, {})[1]["groups"]
+    ids, names = [place["group_id"] for place in places], [place["name"].upper() for place in places]
+
+    assert call("DELETE", f"/groups/{ids[1]}")[0] == 204
+    ids[1] = create(f"/parades/{parade}/groups", name=names[1], kind="band", length_m=1000, since_year=2025)
+    _, second = timed("a group entered again", "POST", editions, body=dict(keep_sequence=True))
+    assert [place["group_id"] for place in second["groups"]] == ids and len(second["changes"]) == 2
+
+    # Each takes the name of the one ahead, and the first that of the last.
+    for group, name in zip(ids + ids[:1], ["Spare"] + names):
+        assert call("PATCH", f"/groups/{group}", dict(name=name))[0] == 200
+    assert timed("all are misnamed", "GET", published)[1]["misnamed"] == sorted(ids)
+    _, third = timed("all are told", "POST", editions, body=dict(keep_sequence=True))
+    assert [move["group_id"] for move in third["changes"] if move["was"] == move["now"]] == sorted(ids)
+    assert read(published)["stands"]
+
+
 def by_seniority(blocks, ahead_of):
     """The most senior block follows just those that it must, and the same goes on each side of it."""
     order = []
@@ -245,6 +265,7 @@ with running():
     a_promise_for_every_pair()
     bands_change_among_every_promise()
     editions_with_every_warning_and_promise()
+    every_name_changes_hands()
     young_groups_move_up()
     a_long_way_back()
     a_page_of_long_refusals()
