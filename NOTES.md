@@ -1,12 +1,5 @@
 # Notes
 
-## Open questions
-- What should a change of band do if the group's accepted request can't be kept behind the new band,
-  as when another group is promised that place? The ticket says that the answer is 200 and the request
-  stays accepted, but that would break rule 2. So for now the whole change gets 409 `contradiction`
-  with the chain, and nothing is saved. The marshal then chooses which promise to withdraw. The other
-  way would be to change the band and refuse the request, which takes a promise back unasked.
-
 ## Rules that must always hold
 1. Every group marches exactly once.
 2. Every request that the marshal has accepted is honored. So a parade's accepted requests can
@@ -38,6 +31,8 @@
 18. A retried accept never undoes a later decision, for the day that its key lasts.
 19. An accepted request to march directly behind a band never ends because that band drops out.
 20. An edition is never said to stand while it gives a remaining group's name to another group.
+21. A change of band whose accepted request can't be kept gets 409 `contradiction` and saves nothing,
+    even when two groups want to swap bands.
 
 ## Other rules
 **Groups**

@@ -69,6 +69,7 @@ band again does nothing to the request, and a `band_id` of null gets 409 until i
 An accepted request may be impossible to keep behind the new band, as when another group is promised
 that place. The call then gets 409 `contradiction` with the chain, as an accept would, and neither the
 entry nor the request changes. Withdraw a request in the chain, or the group's own, and try again.
+That also goes for two groups that want to swap bands.
 
 A band can't drop out while another group has an accepted request to march directly behind it.
 Deleting it gets 409 `band_promised`, which names that group, and changes nothing. Change that group's

@@ -174,6 +174,7 @@ test "a promise can't move to a place that's promised to another, until that's w
     give_band(jecken, fanfaren)
     rival = accept(asked(jecken, "directly_behind", fanfaren))
     expect chain_against(paenz, fanfaren) == [rival]
+    expect chain_against(jecken, kapelle) == [the_request]  // So the two can't swap bands.
     expect change(paenz, band(fanfaren).put("name", "Puute")).text_at("error")
       == "Pänz can't march directly behind Fanfaren, because Jecken marches directly behind Fanfaren."
 
