@@ -319,6 +319,7 @@ proof fn only_one_is_fairest(
   require is_valid_order(b, by_seniority, promises), follows_seniority(b, by_seniority, promises)
   claim a == b
 
+  // Each is as fair as the other, so there's no most senior group on which they differ.
   prove is_as_fair(a, AnyOrder { groups: b }.groups, by_seniority)
   prove by_seniority.find_where(group => place(a, group) != place(b, group)) is none
   prove every at, group in a { place(b, group) == at }
