@@ -58,6 +58,7 @@
   old band. Its refusal calls the groups by their saved names, even if the call gave a new one.
 - A refused or declined request can be accepted later, and is then judged again.
 - A retried accept gets its first reply even once the request has been withdrawn or has moved.
+- An accept that never got as far as being saved has no first reply, so its retry is judged.
 - A key belongs to the marshal's account, so it outlasts a renewed token.
 - An accept whose token ends just after it's saved gets 409 `already_done`, however it was judged.
 - A refusal shows one chain, as it stood then. There may be others, which show once it's broken.

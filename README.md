@@ -176,8 +176,9 @@ with a 500 or another error.
 - On every route, a request is only saved as accepted if some order keeps it along with its parade's
   accepted ones. It's only saved as refused if none does, and then with a chain of accepted requests
   that rules it out. An accepted request is never declined.
-- Unless it fails, a call to accept a request leaves it accepted and answers 200, or leaves it refused
-  and answers 409. The reply's body is only tested.
+- Unless it fails, judging a request leaves it accepted with the answer yes, or refused with the
+  answer no. A yes is sent as 200, and a no as 409. That the same answer reaches the reply, also on a
+  retry, and the reply's body, are only tested.
 - Requests that can all be kept still can after a withdrawal, a drop-out or a new group.
 
 **Proved of a change of band** (src/main.stet and src/band_change.stet):
