@@ -2,10 +2,10 @@ import json
 import keys
 import tasks
 import server/scenarios { Reply }
-import ./five_groups { fanfaren, funken, jecken, kapelle, paenz, with_five_groups }
+import ./samples { fanfaren, funken, jecken, kapelle, paenz, with_five_groups }
 import ./scene {
-  add_leader, add_parade, ask, asked, assembly, decide, entered, entry, live_order, marshal,
-  publish_order, server_keys, whole_parade,
+  add_leader, add_parade, ask, asked, assembly, decide, drop_out, entered, entry, live_order,
+  marshal, promise, publish_order, server_keys, whole_parade,
 }
 
 with scenarios, Keys, keys.KeyChecks = server_keys()
@@ -43,7 +43,7 @@ fn state_of(request_id: Int) -> (Int, Text) {
   (reply.int_at("other_id"), reply.text_at("status"))
 }
 
-// ## The ticket's cases
+// ## What goes along
 
 test "an accepted request stays accepted behind the new band" {
   with_two_bands(() => {
@@ -74,7 +74,7 @@ test "a pending request stays pending, and a group that has none doesn't gain on
 
 test "a refused request is pending again behind another band, but not behind the same one" {
   with_two_bands(() => {
-    ahead = accept(asked(paenz, "ahead_of", kapelle))
+    ahead = promise(paenz, "ahead_of", kapelle)
     expect decide(the_request, "accept").status() == 409
     refused = marshal().get("/requests/{the_request}")
     expect refused.text_at("status") == "refused" and refused.contains("refusal")
@@ -114,7 +114,7 @@ test "the old band keeps its other followers, and can drop out without the moved
 
     expect marshal().delete("/groups/{kapelle}").text_at("code") == "band_promised"
     expect marshal().delete("/requests/{theirs}").status() == 204
-    expect marshal().delete("/groups/{kapelle}").status() == 204
+    drop_out(kapelle)
     expect state_of(the_request) == (fanfaren, "accepted")
     expect live_order() == "Funken 0, Fanfaren 17, Pänz 38, Jecken 53"
   })
@@ -172,7 +172,7 @@ test "a promise can't move to a place that's promised to another, until that's w
   with_two_bands(() => {
     accept(the_request)
     give_band(jecken, fanfaren)
-    rival = accept(asked(jecken, "directly_behind", fanfaren))
+    rival = promise(jecken, "directly_behind", fanfaren)
     expect chain_against(paenz, fanfaren) == [rival]
     expect chain_against(jecken, kapelle) == [the_request]  // So the two can't swap bands.
     expect change(paenz, band(fanfaren).put("name", "Puute")).text_at("error")
@@ -186,7 +186,7 @@ test "a promise can't move to a place that's promised to another, until that's w
 
 test "only a request that isn't accepted can move behind a band that the group has to lead" {
   with_two_bands(() => {
-    ahead = accept(asked(paenz, "ahead_of", fanfaren))
+    ahead = promise(paenz, "ahead_of", fanfaren)
     give_band(paenz, fanfaren)
     expect state_of(the_request) == (fanfaren, "pending")
     expect state_of(ahead) == (fanfaren, "accepted")
@@ -200,7 +200,7 @@ test "only a request that isn't accepted can move behind a band that the group h
 test "a promise can't move if a third group has to march in between" {
   with_two_bands(() => {
     accept(the_request)
-    links = [accept(asked(fanfaren, "ahead_of", funken)), accept(asked(funken, "ahead_of", paenz))]
+    links = [promise(fanfaren, "ahead_of", funken), promise(funken, "ahead_of", paenz)]
     expect chain_against(paenz, fanfaren) == links
   })
 }
@@ -209,8 +209,8 @@ test "a band can't move behind its own follower, and takes that along behind any
   with_two_bands(() => {
     pfeifer = entered(1, entry("Pfeifer", "band", 10, 1900).put("band_id", fanfaren))
     give_band(fanfaren, kapelle)
-    accept(asked(fanfaren, "directly_behind", kapelle))
-    follower = accept(asked(pfeifer, "directly_behind", fanfaren))
+    promise(fanfaren, "directly_behind", kapelle)
+    follower = promise(pfeifer, "directly_behind", fanfaren)
     expect chain_against(fanfaren, pfeifer) == [follower]
 
     // This one is only refused at the commit, once the request has been written.
@@ -257,7 +257,7 @@ test "of two promises that move behind one band at once, exactly one does" {
   with_two_bands(() => {
     accept(the_request)
     give_band(jecken, fanfaren)
-    theirs = accept(asked(jecken, "directly_behind", fanfaren))
+    theirs = promise(jecken, "directly_behind", fanfaren)
     pfeifer = entered(1, entry("Pfeifer", "band"))
     statuses = simulate(
       only: [],
@@ -327,7 +327,7 @@ test "a repeat under the same key gets the first answer, and moves nothing back"
     (path, body) = ("/groups/{paenz}", band(fanfaren).finish())
 
     // A refusal saves nothing, so it doesn't use up the key.
-    obstacle = accept(asked(paenz, "ahead_of", fanfaren))
+    obstacle = promise(paenz, "ahead_of", fanfaren)
     expect keyed.patch(path, body).text_at("code") == "contradiction"
     expect marshal().delete("/requests/{obstacle}").status() == 204
 

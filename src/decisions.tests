@@ -1,7 +1,7 @@
 import keys
 import tasks
 import server/scenarios { kill, start }
-import ./five_groups { funken, jecken, paenz, with_five_groups }
+import ./samples { funken, jecken, paenz, with_five_groups }
 import ./scene {
   accept_under, add_deputy, add_leader, add_parade, ask, asked, decide, entered, entry, live_order,
   marshal, server_keys, with_server, with_token,

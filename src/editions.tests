@@ -1,14 +1,13 @@
 import keys
 import tasks
 import server/scenarios { Reply, anonymous, kill, start }
-import ./five_groups { kapelle, with_five_groups }
-import ./scene {
-  add_deputy, add_leader, add_parade, asked, assembly, decide, entered, entry, marshal,
-  publish_order, server_keys,
+import ./samples {
+  enter_garde, entry_of, funken, jecken, kapelle, paenz, reiter, six_groups, wagen,
+  with_first_edition, with_five_groups, with_six_groups,
 }
-import ./societies {
-  Society, change_entry, change_settings, drop_out, promise, enter_garde, with_first_edition,
-  with_six_societies,
+import ./scene {
+  add_deputy, add_leader, add_parade, asked, assembly, change_entry, change_settings, decide,
+  drop_out, entered, entry, marshal, publish_order, server_keys,
 }
 
 with scenarios, Keys, keys.KeyChecks = server_keys()
@@ -21,7 +20,7 @@ const first_assembly: Str = "Funken 0, Reiter 17, Wagen 37, Kapelle 72, Jecken 9
 
 test "a marshal publishes the order, and any member reads it" {
   body = each(`{}`, keep_sequence)
-  with_six_societies(() => {
+  with_six_groups(() => {
     ann = add_leader("ann").client
     expect ann.post("/parades/1/editions", `{}`).status() == 403
 
@@ -41,14 +40,14 @@ test "a marshal publishes the order, and any member reads it" {
 }
 
 test "a repeat under its key gets the same edition, and without it is refused as unchanged" {
-  with_six_societies(() => {
+  with_six_groups(() => {
     keyed = marshal().with_header("idempotency-key", "k")
     first = keyed.post("/parades/1/editions", `{}`)
     expect keyed.post("/parades/1/editions", `{}`).body == first.body
     expect refusal(publish_order()) == "409 unchanged"
 
     // It's the same even once one of its groups has gone, and another edition has followed.
-    drop_out(:jecken)
+    drop_out(jecken)
     expect publish_order().int_at("number") == 2
     repeat = keyed.post("/parades/1/editions", `{}`)
     expect repeat.status() == 201 and repeat.body == first.body
@@ -64,7 +63,7 @@ test "each parade numbers its own editions, and needs a group for one" {
     _ = entered(other, entry("Next year's", "float"))
     expect publish_order(other).int_at("number") == 1
 
-    for society in Society.all { drop_out(society) }
+    for id in six_groups { drop_out(id) }
     expect refusal(publish_order()) == "409 no_groups"
     expect publish_order(99).status() == 404
     expect marshal().get("/parades/99/editions").status() == 404
@@ -72,10 +71,10 @@ test "each parade numbers its own editions, and needs a group for one" {
 }
 
 test "an edition outlasts a drop-out, a new name and a restart, and the next says who moved" {
-  with_six_societies(() => {
+  with_six_groups(() => {
     first = publish_order()
-    drop_out(:jecken)
-    change_entry(:funken, `{"name":"Rote Funken"}`)
+    drop_out(jecken)
+    change_entry(funken, `{"name":"Rote Funken"}`)
     kill()
     start([])
     expect marshal().get("/parades/1/editions/1").body == first.body
@@ -86,9 +85,9 @@ test "an edition outlasts a drop-out, a new name and a restart, and the next say
     expect assembly(second) == "Rote Funken 0, Reiter 17, Wagen 37, Kapelle 72, Pänz 97"
     expect second.int_at("length_m") == 107 and changes(second).size == 2
     expect second.json_at("changes.0")
-      == `{"group_id":5,"was":{"position":5,"assembly_point_m":97}}`
+      == `{"group_id":6,"was":{"position":5,"assembly_point_m":97}}`
     expect second.json_at("changes.1")
-      == `{"group_id":6,"was":{"position":6,"assembly_point_m":110},`
+      == `{"group_id":7,"was":{"position":6,"assembly_point_m":110},`
         + `"now":{"position":5,"assembly_point_m":97}}`
 
     headings = [first, second].map(edition => json.decode<Heading>(edition.body))
@@ -102,9 +101,9 @@ test "an edition outlasts a drop-out, a new name and a restart, and the next say
 
 test "a new name, length or warning is worth an edition, though nobody moves" {
   with_first_edition(() => {
-    change_entry(:funken, `{"name":"Rote Funken"}`)
+    change_entry(funken, `{"name":"Rote Funken"}`)
     expect changes(publish_order()) == []
-    change_entry(:paenz, `{"length_m":50}`)
+    change_entry(paenz, `{"length_m":50}`)
     expect changes(publish_order()) == []
     change_settings(`{"drum_distance_m":40}`)
     expect changes(publish_order()) == []
@@ -121,7 +120,7 @@ test "a late entry goes last in a kept sequence, and by its seniority in the nex
     second = publish_order(body: keep_sequence)
     expect assembly(second) == "{first_assembly}, Garde 125"
     expect second.json_at("changes")
-      == `[{"group_id":7,"now":{"position":7,"assembly_point_m":125}}]`
+      == `[{"group_id":8,"now":{"position":7,"assembly_point_m":125}}]`
     expect marshal().get("/parades/1/order").int_at("groups.0.group_id") == garde
 
     third = publish_order()
@@ -134,13 +133,12 @@ test "a late entry goes last in a kept sequence, and by its seniority in the nex
 test "a kept sequence yields to a promise, and stays so once that's withdrawn" {
   with_first_edition(() => {
     garde = enter_garde()
-    request = asked(garde, "ahead_of", Society.jecken.id())
+    request = asked(garde, "ahead_of", jecken)
     expect decide(request, "accept").status() == 200
     second = publish_order(body: keep_sequence)
     expect assembly(second)
       == "Funken 0, Reiter 17, Wagen 37, Kapelle 72, Garde 97, Jecken 112, Pänz 125"
-    expect changes(second).map(move => move.group_id)
-      == [Society.jecken.id(), Society.paenz.id(), garde]
+    expect changes(second).map(move => move.group_id) == [jecken, paenz, garde]
 
     expect marshal().delete("/requests/{request}").status() == 204
     expect refusal(publish_order(body: keep_sequence)) == "409 unchanged"
@@ -151,8 +149,8 @@ test "a kept sequence closes its holes, and ranks its newcomers by seniority" {
   with_first_edition(() => {
     _ = entered(1, entry("Neue", "float", 10, 2026))
     _ = enter_garde()
-    drop_out(:wagen)
-    change_entry(:paenz, `{"since_year":1700}`)
+    drop_out(wagen)
+    change_entry(paenz, `{"since_year":1700}`)
     second = publish_order(body: keep_sequence)
     expect assembly(second)
       == "Funken 0, Reiter 17, Kapelle 37, Jecken 62, Pänz 75, Garde 90, Neue 105"
@@ -163,7 +161,7 @@ test "a kept sequence closes its holes, and ranks its newcomers by seniority" {
 test "a group that's entered again takes its old rank in a kept sequence, but is otherwise new" {
   with_five_groups(() => {
     expect publish_order().status() == 201
-    expect marshal().delete("/groups/{kapelle}").status() == 204
+    drop_out(kapelle)
     (garde, again) = (enter_garde(), entered(1, entry("kapelle", "band", 20, 2025)))
     published = marshal().get("/parades/1/published")
     expect ["dropped_out", "unplaced", "misnamed"].map(list => published.json_at(list))
@@ -178,16 +176,17 @@ test "a group that's entered again takes its old rank in a kept sequence, but is
 
 test "a rank only goes from a group that's dropped out, and only to one that the edition lacks" {
   with_first_edition(() => {
-    drop_out(:reiter)
-    change_entry(:paenz, `{"name":"Reiter"}`)
-    change_entry(:funken, `{"name":"Rote Funken"}`)
+    drop_out(reiter)
+    change_entry(paenz, `{"name":"Reiter"}`)
+    change_entry(funken, `{"name":"Rote Funken"}`)
     _ = entered(1, entry("Funken", "dancers", 12, 1823))
     expect assembly(publish_order(body: keep_sequence))
       == "Rote Funken 0, Wagen 17, Kapelle 52, Jecken 77, Reiter 90, Funken 105"
   })
 }
 
-data Slip { society: Society, since_year: groups.Year }
+type OneOfSix = Int where 0 <= it < 6
+data Slip { at: OneOfSix, since_year: groups.Year }
 
 test "whichever groups are deleted and entered again, a kept sequence moves nobody" (
   first: Slip,
@@ -195,12 +194,10 @@ test "whichever groups are deleted and entered again, a kept sequence moves nobo
 ) {
   set_time_limit(120s)
   with_first_edition(() => {
-    var ids = Society.all.map(society => society.id())
+    var ids = copy six_groups
     for slip in [first] + more {
-      society = slip.society
-      expect marshal().delete("/groups/{ids[Int(society)]}").status() == 204
-      ids[Int(society)] =
-        entered(1, entry(society.title, society.kind, society.length_m, slip.since_year))
+      drop_out(ids[slip.at])
+      ids[slip.at] = entered(1, entry_of(six_groups[slip.at], slip.since_year))
     }
 
     second = publish_order(body: keep_sequence)
@@ -234,8 +231,8 @@ test "of two marshals who publish at once, the second is told that it's unchange
 
 test "an edition that races an accept either keeps the promise or doesn't stand" {
   set_time_limit(120s)
-  with_six_societies(() => {
-    request = asked(Society.paenz.id(), "ahead_of", Society.funken.id())
+  with_six_groups(() => {
+    request = asked(paenz, "ahead_of", funken)
     (edition, decision) =
       simulate(only: [], () => tasks.all(() => publish_order(), () => decide(request, "accept")))
     expect edition.status() == 201 and decision.status() == 200
@@ -246,7 +243,7 @@ test "an edition that races an accept either keeps the promise or doesn't stand"
 
 test "whatever fails, a retry under the same key ends with one whole edition" {
   set_time_limit(5m)
-  with_six_societies(() => {
+  with_six_groups(() => {
     keyed = marshal().with_header("idempotency-key", "k")
     first = simulate(() => keyed.post("/parades/1/editions", `{}`))
     retry = keyed.post("/parades/1/editions", `{}`)

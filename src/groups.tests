@@ -1,10 +1,10 @@
 import keys
 import tasks
 import server/scenarios
-import ./five_groups { fanfaren, jecken, kapelle, paenz, with_five_groups }
+import ./samples { fanfaren, jecken, kapelle, paenz, with_five_groups }
 import ./scene {
-  add_leader, add_parade, asked, decide, enter, entered, entry, live_order, marshal, server_keys,
-  whole_parade, with_server,
+  add_leader, add_parade, asked, decide, drop_out, enter, entered, entry, live_order, marshal,
+  promise, server_keys, whole_parade, with_server,
 }
 
 with scenarios, Keys, keys.KeyChecks = server_keys()
@@ -66,18 +66,12 @@ test "a group's own band is another band in its parade" {
     expect marshal().patch("/groups/{band}", "\{\"band_id\":{band}\}").status() == 400
     expect marshal().patch("/groups/{band}", `{"kind":"float"}`).status() == 409
 
-    expect marshal().delete("/groups/{band}").status() == 204
+    drop_out(band)
     expect not marshal().get("/groups/{dancers}").contains("band_id")
   })
 }
 
 // ## A band that's promised
-
-fn promised(group_id: Int, kind: Str, other_id: Int) -> ignorable Int {
-  id = asked(group_id, kind, other_id)
-  expect decide(id, "accept").status() == 200
-  id
-}
 
 fn give_band(group_id: Int, band_id: Int) {
   patch = json.object().put("band_id", band_id).finish()
@@ -96,13 +90,13 @@ fn expect_promised_to(follower: Str, band_id: Int) {
 
 test "a band can't drop out until the group that's promised the place behind it has another" {
   with_five_groups(() => {
-    promise = promised(paenz, "directly_behind", kapelle)
+    accepted = promise(paenz, "directly_behind", kapelle)
     pending = asked(jecken, "directly_behind", kapelle)
     expect_promised_to("Pänz", kapelle)
 
     give_band(paenz, fanfaren)
-    expect marshal().delete("/groups/{kapelle}").status() == 204
-    expect marshal().get("/requests/{promise}").text_at("status") == "accepted"
+    drop_out(kapelle)
+    expect marshal().get("/requests/{accepted}").text_at("status") == "accepted"
     expect marshal().get("/requests/{pending}").status() == 404
     expect live_order() == "Funken 0, Fanfaren 17, Pänz 38, Jecken 53"
   })
@@ -111,14 +105,14 @@ test "a band can't drop out until the group that's promised the place behind it 
 test "once that promise is withdrawn, a band takes its other promises along" {
   with_five_groups(() => {
     give_band(kapelle, fanfaren)
-    promised(kapelle, "directly_behind", fanfaren)
-    promised(jecken, "ahead_of", kapelle)
-    promise = promised(paenz, "directly_behind", kapelle)
+    promise(kapelle, "directly_behind", fanfaren)
+    promise(jecken, "ahead_of", kapelle)
+    accepted = promise(paenz, "directly_behind", kapelle)
     expect_promised_to("Pänz", kapelle)
     expect_promised_to("Kapelle", fanfaren)
 
-    expect marshal().delete("/requests/{promise}").status() == 204
-    expect marshal().delete("/groups/{kapelle}").status() == 204
+    expect marshal().delete("/requests/{accepted}").status() == 204
+    drop_out(kapelle)
     expect marshal().get("/parades/1/requests").int_at("items.size") == 0
     expect live_order() == "Funken 0, Fanfaren 17, Jecken 38, Pänz 51"
   })
@@ -126,10 +120,10 @@ test "once that promise is withdrawn, a band takes its other promises along" {
 
 test "a refused drop-out doesn't use up its key, and one that's done is repeated" {
   with_five_groups(() => {
-    promised(paenz, "directly_behind", kapelle)
+    promise(paenz, "directly_behind", kapelle)
     keyed = marshal().with_header("idempotency-key", "k")
     expect keyed.delete("/groups/{kapelle}").text_at("code") == "band_promised"
-    expect marshal().delete("/groups/{paenz}").status() == 204
+    drop_out(paenz)
     for _ in 0..2 { expect keyed.delete("/groups/{kapelle}").status() == 204 }
   })
 }

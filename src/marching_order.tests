@@ -1,9 +1,10 @@
 import keys
 import server/scenarios { anonymous }
+import ./samples { funken, jecken, kapelle, paenz, reiter, wagen, with_six_groups }
 import ./scene {
-  add_leader, add_parade, asked, decide, entered, entry, marshal, server_keys, with_server,
+  add_leader, add_parade, asked, decide, drop_out, entered, entry, marshal, promise, server_keys,
+  with_server,
 }
-import ./societies { Society, promise, with_six_societies }
 
 with scenarios, Keys, keys.KeyChecks = server_keys()
 
@@ -44,7 +45,7 @@ test "the order follows seniority and the accepted requests, and every change to
     expect order.json_at("warnings") == "[]"
 
     // When the float drops out, the horses close up to the drums.
-    expect marshal().delete("/groups/{float}").status() == 204
+    drop_out(float)
     expect marshal().get("/parades/1/order").json_at("warnings")
       == `[{"horses_id":3,"drums_id":1,"distance_m":22}]`
 
@@ -84,8 +85,8 @@ fn assembly() -> Text {
 const undisturbed: Str = "Funken 0, Reiter 17, Wagen 37, Kapelle 72, Jecken 97, Pänz 110"
 
 test "the youngest group moves up to the oldest, and back once it withdraws" {
-  with_six_societies(() => {
-    request = promise(:paenz, "ahead_of", :funken)
+  with_six_groups(() => {
+    request = promise(paenz, "ahead_of", funken)
     expect assembly() == "Pänz 0, Funken 15, Reiter 32, Wagen 52, Kapelle 87, Jecken 112"
     expect marshal().get("/parades/1/order").json_at("groups.1.possible_positions") == "[2,3,4,5,6]"
 
@@ -95,54 +96,55 @@ test "the youngest group moves up to the oldest, and back once it withdraws" {
 }
 
 test "a group moves up no further than it must" {
-  with_six_societies(() => {
-    promise(:paenz, "ahead_of", :wagen)
+  with_six_groups(() => {
+    promise(paenz, "ahead_of", wagen)
     expect assembly() == "Funken 0, Reiter 17, Pänz 37, Wagen 52, Kapelle 87, Jecken 112"
   })
 }
 
 test "two groups move up by seniority, whichever was accepted first" {
-  askers = each([Society.paenz, Society.jecken], [Society.jecken, Society.paenz])
-  with_six_societies(() => {
-    for asker in askers { promise(asker, "ahead_of", :funken) }
+  askers = each([paenz, jecken], [jecken, paenz])
+  with_six_groups(() => {
+    for asker in askers { promise(asker, "ahead_of", funken) }
     expect assembly() == "Jecken 0, Pänz 13, Funken 28, Reiter 45, Wagen 65, Kapelle 100"
   })
 }
 
 test "among those ahead of the oldest group, the second oldest stands as far forward as it can" {
-  with_six_societies(() => {
-    promise(:paenz, "ahead_of", :reiter)
-    promise(:reiter, "ahead_of", :funken)
-    promise(:jecken, "ahead_of", :funken)
+  with_six_groups(() => {
+    promise(paenz, "ahead_of", reiter)
+    promise(reiter, "ahead_of", funken)
+    promise(jecken, "ahead_of", funken)
     expect assembly() == "Pänz 0, Reiter 15, Jecken 35, Funken 48, Wagen 65, Kapelle 100"
   })
 }
 
 test "a group moves up ahead of a whole block, and the warnings follow" {
-  with_six_societies(() => {
-    expect marshal().patch("/groups/{Society.funken.id()}", `{"band_id":4}`).status() == 200
-    promise(:funken, "directly_behind", :kapelle)
-    promise(:paenz, "ahead_of", :funken)
+  with_six_groups(() => {
+    expect marshal().patch("/groups/{funken}", `{"band_id":4}`).status() == 200
+    promise(funken, "directly_behind", kapelle)
+    promise(paenz, "ahead_of", funken)
     expect assembly() == "Pänz 0, Kapelle 15, Funken 40, Reiter 57, Wagen 77, Jecken 112"
 
     order = marshal().get("/parades/1/order")
-    expect order.json_at("blocks") == "[[6],[4,1],[2],[3],[5]]"
+    expect order.json_at("blocks")
+      == "[[{paenz}],[{kapelle},{funken}],[{reiter}],[{wagen}],[{jecken}]]"
     expect order.json_at("warnings") == `[{"horses_id":2,"drums_id":4,"distance_m":22}]`
   })
 }
 
 test "of two groups from one year, the one that was entered first stands further forward" {
-  with_six_societies(() => {
-    expect marshal().patch("/groups/{Society.reiter.id()}", `{"since_year":1823}`).status() == 200
-    promise(:jecken, "ahead_of", :reiter)
-    promise(:paenz, "ahead_of", :funken)
+  with_six_groups(() => {
+    expect marshal().patch("/groups/{reiter}", `{"since_year":1823}`).status() == 200
+    promise(jecken, "ahead_of", reiter)
+    promise(paenz, "ahead_of", funken)
     expect assembly() == "Pänz 0, Funken 15, Jecken 32, Reiter 45, Wagen 65, Kapelle 100"
   })
 }
 
 test "nobody moves for a promise that seniority already keeps" {
-  with_six_societies(() => {
-    promise(:funken, "ahead_of", :paenz)
+  with_six_groups(() => {
+    promise(funken, "ahead_of", paenz)
     expect assembly() == undisturbed
   })
 }

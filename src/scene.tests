@@ -40,6 +40,8 @@ pub fn add_parade() -> Int {
   marshal().post("/parades", `{"name":"Zoch","gap_m":5}`).int_at("id")
 }
 
+pub fn change_settings(patch: Str) { expect marshal().patch("/parades/1", patch).status() == 200 }
+
 // A group's entry, to which a test can add more.
 pub fn entry(name: Str, kind: Str, length_m: Int = 10, since_year: Int = 2000) -> json.Writer {
   json.object()
@@ -55,6 +57,14 @@ pub fn enter(parade_id: Int, take body: json.Writer) -> Reply {
 
 pub fn entered(parade_id: Int, take body: json.Writer) -> Int {
   enter(parade_id, body).int_at("id")
+}
+
+pub fn change_entry(group_id: Int, patch: Str) {
+  expect marshal().patch("/groups/{group_id}", patch).status() == 200
+}
+
+pub fn drop_out(group_id: Int) {
+  expect marshal().delete("/groups/{group_id}").status() == 204
 }
 
 pub fn rename(group_id: Int, name: Str) {
@@ -74,6 +84,13 @@ pub fn asked(group_id: Int, kind: Str, other_id: Int) -> Int {
 
 pub fn decide(request_id: Int, decision: Str) -> Reply {
   marshal().post("/requests/{request_id}/{decision}", "")
+}
+
+// Makes the request and accepts it. Returns its id.
+pub fn promise(group_id: Int, kind: Str, other_id: Int) -> ignorable Int {
+  id = asked(group_id, kind, other_id)
+  expect decide(id, "accept").status() == 200
+  id
 }
 
 pub fn accept_under(key: Str, request_id: Int) -> Reply {

@@ -1,12 +1,12 @@
 import keys
 import server/scenarios { anonymous, kill, start }
-import ./five_groups { funken, jecken, kapelle, paenz, with_five_groups }
-import ./scene {
-  add_leader, asked, assembly, decide, entered, entry, marshal, publish_order, rename, server_keys,
+import ./samples {
+  enter_garde, funken, jecken, kapelle, paenz, reiter, six_groups, wagen, with_first_edition,
+  with_five_groups, with_six_groups,
 }
-import ./societies {
-  Society, change_entry, change_settings, drop_out, enter_garde, promise, with_first_edition,
-  with_six_societies,
+import ./scene {
+  add_leader, asked, assembly, change_entry, change_settings, decide, drop_out, entered, entry,
+  marshal, promise, publish_order, rename, server_keys,
 }
 
 with scenarios, Keys, keys.KeyChecks = server_keys()
@@ -25,13 +25,11 @@ fn findings() -> Text {
 }
 
 fn reiter_near_kapelle(distance_m: Int) -> Text {
-  json.encode([
-    Warning { horses_id: Society.reiter.id(), drums_id: Society.kapelle.id(), distance_m },
-  ])
+  json.encode([Warning { horses_id: reiter, drums_id: kapelle, distance_m }])
 }
 
 test "once the order is published, any member gets the whole edition, and it stands" {
-  with_six_societies(() => {
+  with_six_groups(() => {
     ann = add_leader("ann").client
     early = ann.get("/parades/1/published")
     expect early.status() == 404 and early.text_at("code") == "not_published"
@@ -47,27 +45,27 @@ test "once the order is published, any member gets the whole edition, and it sta
 
 test "a new promise is broken until the group in between drops out" {
   with_first_edition(() => {
-    request = promise(:paenz, "directly_behind", :kapelle)
+    request = promise(paenz, "directly_behind", kapelle)
     expect findings() == "falls, broken_requests [{request}]"
-    drop_out(:jecken)
-    expect findings() == "stands, dropped_out [5]"
+    drop_out(jecken)
+    expect findings() == "stands, dropped_out [{jecken}]"
   })
 }
 
 test "an edition stands after a drop-out, a new name and a restart" {
   with_first_edition(() => {
-    drop_out(:jecken)
-    change_entry(:funken, `{"name":"Rote Funken"}`)
+    drop_out(jecken)
+    change_entry(funken, `{"name":"Rote Funken"}`)
     kill()
     start([])
-    expect findings() == "stands, dropped_out [5]"
+    expect findings() == "stands, dropped_out [{jecken}]"
   })
 }
 
 test "a hole that closes can bring horses near drums" {
   with_first_edition(() => {
-    drop_out(:wagen)
-    expect findings() == "falls, dropped_out [3], new_warnings {reiter_near_kapelle(5)}"
+    drop_out(wagen)
+    expect findings() == "falls, dropped_out [{wagen}], new_warnings {reiter_near_kapelle(5)}"
   })
 }
 
@@ -83,7 +81,7 @@ test "a late entry is unplaced until the next edition, which stands against seni
 test "a promise that names an unplaced group is broken, and withdrawing one breaks nothing" {
   with_first_edition(() => {
     garde = enter_garde()
-    request = asked(garde, "ahead_of", Society.jecken.id())
+    request = asked(garde, "ahead_of", jecken)
     expect findings() == "falls, unplaced [{garde}]"
     expect decide(request, "accept").status() == 200
     expect findings() == "falls, unplaced [{garde}], broken_requests [{request}]"
@@ -96,21 +94,21 @@ test "a promise that names an unplaced group is broken, and withdrawing one brea
 
 test "a group may grow up to the gap before the next remaining group" {
   with_first_edition(() => {
-    change_entry(:paenz, `{"length_m":50}`)
+    change_entry(paenz, `{"length_m":50}`)
     expect findings() == "stands"
-    change_entry(:kapelle, `{"length_m":33}`)
-    expect findings() == "falls, too_long [4]"
-    drop_out(:jecken)
-    expect findings() == "stands, dropped_out [5]"
-    change_entry(:kapelle, `{"length_m":34}`)
-    expect findings() == "falls, dropped_out [5], too_long [4]"
+    change_entry(kapelle, `{"length_m":33}`)
+    expect findings() == "falls, too_long [{kapelle}]"
+    drop_out(jecken)
+    expect findings() == "stands, dropped_out [{jecken}]"
+    change_entry(kapelle, `{"length_m":34}`)
+    expect findings() == "falls, dropped_out [{jecken}], too_long [{kapelle}]"
   })
 }
 
 test "a wider gap makes all but the last group too long" {
   with_first_edition(() => {
     change_settings(`{"gap_m":6}`)
-    expect findings() == "falls, too_long [1,2,3,4,5]"
+    expect findings() == "falls, too_long [{funken},{reiter},{wagen},{kapelle},{jecken}]"
   })
 }
 
@@ -123,30 +121,30 @@ test "a warning is new unless the edition gave it, at that distance or less" {
       and second.json_at("changes") == "[]"
     expect findings() == "stands"
 
-    change_entry(:wagen, `{"length_m":29}`)
+    change_entry(wagen, `{"length_m":29}`)
     expect findings() == "falls, new_warnings {reiter_near_kapelle(39)}"
-    change_entry(:wagen, `{"length_m":31}`)
+    change_entry(wagen, `{"length_m":31}`)
     change_settings(`{"drum_distance_m":41}`)
-    expect findings() == "falls, too_long [3]"
+    expect findings() == "falls, too_long [{wagen}]"
   })
 }
 
 test "a warning doesn't cover the same two groups the other way round" {
-  with_six_societies(() => {
+  with_six_groups(() => {
     change_settings(`{"drum_distance_m":40}`)
     expect publish_order().json_at("warnings") == reiter_near_kapelle(40)
-    change_entry(:reiter, `{"has_drums":true}`)
-    change_entry(:kapelle, `{"has_horses":true}`)
+    change_entry(reiter, `{"has_drums":true}`)
+    change_entry(kapelle, `{"has_horses":true}`)
     expect findings() == `falls, new_warnings [{"horses_id":4,"drums_id":2,"distance_m":40}]`
   })
 }
 
 test "an edition stands when all have dropped out, and a group that returns is a new one" {
   with_first_edition(() => {
-    for society in Society.all { drop_out(society) }
-    expect findings() == "stands, dropped_out [1,2,3,4,5,6]"
+    for id in six_groups { drop_out(id) }
+    expect findings() == "stands, dropped_out {json.encode(six_groups)}"
     again = entered(1, entry("Funken", "dancers", 12, 1823))
-    expect findings() == "falls, dropped_out [1,2,3,4,5,6], unplaced [{again}]"
+    expect findings() == "falls, dropped_out {json.encode(six_groups)}, unplaced [{again}]"
   })
 }
 
@@ -168,7 +166,7 @@ test "groups that swap names are misnamed, and the next edition tells both" {
       == `{"group_id":1,"was":{"position":1,"assembly_point_m":0},`
         + `"now":{"position":1,"assembly_point_m":0}}`
     expect second.json_at("changes.1")
-      == `{"group_id":4,"was":{"position":4,"assembly_point_m":63},`
+      == `{"group_id":6,"was":{"position":4,"assembly_point_m":63},`
         + `"now":{"position":4,"assembly_point_m":63}}`
   })
 }
@@ -178,14 +176,14 @@ test "a group is misnamed if it takes a dropped-out group's name, but not by any
     expect publish_order().status() == 201
     rename(funken, "Rote Funken")
     rename(kapelle, "KAPELLE")
-    expect marshal().delete("/groups/{jecken}").status() == 204
+    drop_out(jecken)
     expect findings() == "stands, dropped_out [{jecken}]"
     rename(paenz, "JECKEN")
     expect findings() == "falls, dropped_out [{jecken}], misnamed [{paenz}]"
 
     expect publish_order().json_at("changes")
-      == `[{"group_id":4,"was":{"position":4,"assembly_point_m":63}},`
-        + `{"group_id":5,"was":{"position":5,"assembly_point_m":76},`
+      == `[{"group_id":6,"was":{"position":4,"assembly_point_m":63}},`
+        + `{"group_id":7,"was":{"position":5,"assembly_point_m":76},`
         + `"now":{"position":4,"assembly_point_m":63}}]`
   })
 }
