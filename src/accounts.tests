@@ -18,28 +18,24 @@ test "only a marshal manages accounts" {
     expect marshal().get("/accounts").json_at("items.1") == `{"id":2,"name":"ann","role":"leader"}`
     expect ann.client.get("/accounts").status() == 403
     expect ann.client.post("/accounts", `{"name":"me","role":"marshal"}`).status() == 403
-    expect ann.client.post("/accounts/1/token", "").status() == 403
+    expect issue_token(ann.client, 1).status() == 403
   })
 }
 
 test "a new token ends the last one" {
   with_server(() => {
     expect marshal().post("/accounts", `{"name":"deputy","role":"marshal"}`).int_at("id") == 2
-    deputy = with_token("deputy", marshal().post("/accounts/2/token", "").text_at("token"))
+    deputy = with_token("deputy", issue_token(marshal(), 2).text_at("token"))
     expect deputy.get("/accounts").status() == 200
-    expect marshal().post("/accounts/2/token", "").status() == 201
+    expect issue_token(marshal(), 2).status() == 201
     expect deputy.get("/accounts").status() == 401
-    expect marshal().post("/accounts/3/token", "").status() == 404
+    expect issue_token(marshal(), 3).status() == 404
   })
-}
-
-fn ask_for_token(issuer: TestClient, account_id: Int) -> Reply {
-  issuer.post("/accounts/{account_id}/token", "")
 }
 
 // Returns a client that has the new token.
 fn issued(issuer: TestClient, account_id: Int) -> TestClient {
-  reply = ask_for_token(issuer, account_id)
+  reply = issue_token(issuer, account_id)
   expect reply.status() == 201
   with_token("account {account_id}", reply.text_at("token"))
 }
@@ -54,8 +50,8 @@ test "a marshal can't issue another marshal's token, and their lock-out ends tho
   with_server(() => {
     (second, third) = (add_deputy("Second"), add_deputy("Third"))
     (a, b) = (add_leader("A"), add_leader("B"))
-    for id in [1, third.id] { expect ask_for_token(second.client, id).status() == 403 }
-    expect works(third.client) and ask_for_token(second.client, 99).status() == 404
+    for id in [1, third.id] { expect issue_token(second.client, id).status() == 403 }
+    expect works(third.client) and issue_token(second.client, 99).status() == 404
 
     a_by_second = issued(second.client, a.id)
     renewed = issued(second.client, second.id)
@@ -79,7 +75,7 @@ test "a lock-out spares what MARSHAL_TOKEN issued, and the first account's token
     expect works(a_latest)
 
     first = issued(marshal(), 1)
-    expect ask_for_token(first, third.id).status() == 403
+    expect issue_token(first, third.id).status() == 403
     b_by_first = issued(first, b.id)
     _ = issued(marshal(), 1)
     expect not works(b_by_first)
@@ -88,16 +84,19 @@ test "a lock-out spares what MARSHAL_TOKEN issued, and the first account's token
 }
 
 test "tokens from before their issuers were recorded outlast every other account's lock-out" {
-  before_token_issuer = database.Migrations.steps[..16]
+  steps = database.Migrations.steps
+  upgrade = steps.find_where(
+    step => step.statement().with_placeholders().contains("token_issuer_id")
+  ) else panic("a migration adds that column")
   old_accounts: Sql = """
     insert into account (name, role, token_hash) values
       ('Second', 'marshal', sha256(repeat('2', 64)::bytea)),
       ('A', 'leader', sha256(repeat('a', 64)::bytea))
     """
-  test_db.run(main.main, before_token_issuer, inserts: [old_accounts], () => {
+  test_db.run(main.main, steps[..upgrade], inserts: [old_accounts], () => {
     (second, a) = (with_token("Second", "2".repeat(64)), with_token("A", "a".repeat(64)))
-    expect issue_token(1).status() == 201 and works(second)
-    expect issue_token(2).status() == 201 and not works(second)
+    expect issue_token(marshal(), 1).status() == 201 and works(second)
+    expect issue_token(marshal(), 2).status() == 201 and not works(second)
     expect works(a)
   })
 }
@@ -108,7 +107,7 @@ fn lock_out_during(account: Account, method: Str, path: Str) -> (Reply, Reply) {
     () => account.client.with_slow_body(1s).call(method, path, `  {}`),
     () => {
       _ = tasks.sleep(100ms)
-      issue_token(account.id)
+      issue_token(marshal(), account.id)
     },
   )
 }
@@ -141,8 +140,8 @@ test "a lock-out holds, however it races the account's own call for a token" {
     (_, lock_out) = simulate(
       only: [],
       () => tasks.all(
-        () => deputy.client.post("/accounts/{deputy.id}/token", ""),
-        () => issue_token(deputy.id),
+        () => issue_token(deputy.client, deputy.id),
+        () => issue_token(marshal(), deputy.id),
       ),
     )
 
@@ -158,7 +157,10 @@ test "a token that's issued during its issuer's lock-out is either refused or en
     if has_issued_before { _ = issued(deputy.client, ann.id) }
     (late, lock_out) = simulate(
       only: [],
-      () => tasks.all(() => ask_for_token(deputy.client, ann.id), () => issue_token(deputy.id)),
+      () => tasks.all(
+        () => issue_token(deputy.client, ann.id),
+        () => issue_token(marshal(), deputy.id),
+      ),
     )
 
     expect lock_out.status() == 201
@@ -186,7 +188,7 @@ test "a lock-out ends every token that the marshal could have got hold of, and n
       if rng.below(4) > 0 and rng.choice(live) is some(used) {
         is_theirs_to_issue = account_id == used.account_id or leaders.has(account_id)
         if not (marshals.has(used.account_id) and is_theirs_to_issue) {
-          expect ask_for_token(used.client, account_id).status() == 403
+          expect issue_token(used.client, account_id).status() == 403
           continue
         }
 

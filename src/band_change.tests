@@ -4,8 +4,9 @@ import tasks
 import server/scenarios { Reply }
 import ./samples { fanfaren, funken, jecken, kapelle, paenz, with_five_groups }
 import ./scene {
-  add_leader, add_parade, ask, asked, assembly, decide, drop_out, entered, entry, live_order,
-  marshal, promise, publish_order, server_keys, whole_parade,
+  add_leader, add_parade, ask, asked, assembly, change_entry, decide, drop_out, entered, entry,
+  give_band, live_order, marshal, promise, publish_order, server_keys, state_of, try_change_entry,
+  whole_parade,
 }
 
 with scenarios, Keys, keys.KeyChecks = server_keys()
@@ -22,26 +23,11 @@ fn with_two_bands(scene: fn()) {
 
 fn band(band_id: Int?) -> json.Writer { json.object().put("band_id", band_id) }
 
-fn change(group_id: Int, take patch: json.Writer) -> Reply {
-  marshal().patch("/groups/{group_id}", patch.finish())
+fn try_band(group_id: Int, band_id: Int?) -> Reply {
+  try_change_entry(group_id, band(band_id).finish())
 }
 
-fn give_band(group_id: Int, band_id: Int) {
-  reply = change(group_id, band(band_id))
-  expect reply.status() == 200 and reply.int_at("band_id") == band_id
-  expect reply.body == marshal().get("/groups/{group_id}").body
-}
-
-fn accept(request_id: Int) -> ignorable Int {
-  expect decide(request_id, "accept").status() == 200
-  request_id
-}
-
-// The group that a request names, and its status.
-fn state_of(request_id: Int) -> (Int, Text) {
-  reply = marshal().get("/requests/{request_id}")
-  (reply.int_at("other_id"), reply.text_at("status"))
-}
+fn accept(request_id: Int) { expect decide(request_id, "accept").status() == 200 }
 
 // ## What goes along
 
@@ -93,10 +79,10 @@ test "a refused request is pending again behind another band, but not behind the
 test "a declined request is only pending again if the band changes, alone or with other fields" {
   with_two_bands(() => {
     expect decide(the_request, "decline").status() == 200
-    expect change(paenz, json.object().put("length_m", 11)).int_at("length_m") == 11
+    expect change_entry(paenz, `{"length_m":11}`).int_at("length_m") == 11
     expect state_of(the_request) == (kapelle, "declined")
 
-    expect change(paenz, band(fanfaren).put("length_m", 12)).status() == 200
+    change_entry(paenz, band(fanfaren).put("length_m", 12).finish())
     saved = marshal().get("/groups/{paenz}")
     expect saved.int_at("length_m") == 12 and saved.int_at("band_id") == fanfaren
     expect state_of(the_request) == (fanfaren, "pending")
@@ -124,18 +110,18 @@ test "a change that fails leaves the entry and the request as they were" {
   with_two_bands(() => {
     accept(the_request)
     ann = add_leader("ann")
-    expect change(paenz, json.object().put("leader_id", ann.id)).status() == 200
+    change_entry(paenz, json.object().put("leader_id", ann.id).finish())
     stranger = entered(add_parade(), entry("Stranger", "band"))
     before = whole_parade()
 
     for wrong in [funken, paenz, stranger, 99] {
-      reply = change(paenz, band(wrong))
+      reply = try_band(paenz, wrong)
       expect reply.status() == 400 and reply.text_at("field") == "band_id"
     }
 
-    bandless = change(paenz, band(none))
+    bandless = try_band(paenz, none)
     expect bandless.status() == 409 and bandless.contains("Withdraw that first.")
-    renamed = change(paenz, band(fanfaren).put("name", "Jecken"))
+    renamed = try_change_entry(paenz, band(fanfaren).put("name", "Jecken").finish())
     expect renamed.status() == 409 and renamed.text_at("code") == "name_taken"
     expect ann.client.patch("/groups/{paenz}", band(fanfaren).finish()).status() == 403
     expect whole_parade() == before
@@ -162,7 +148,7 @@ test "an edition doesn't stand while the group follows another band" {
 // Expects the change to be refused whole, and returns the ids of its chain.
 fn chain_against(group_id: Int, band_id: Int) -> List<Int> {
   before = whole_parade()
-  reply = change(group_id, band(band_id).put("length_m", 99))
+  reply = try_change_entry(group_id, band(band_id).put("length_m", 99).finish())
   expect reply.status() == 409 and reply.text_at("code") == "contradiction"
   expect whole_parade() == before
   json.decode<List<Promise>>(reply.json_at("conflicts_with")).map(link => link.request_id)
@@ -175,7 +161,7 @@ test "a promise can't move to a place that's promised to another, until that's w
     rival = promise(jecken, "directly_behind", fanfaren)
     expect chain_against(paenz, fanfaren) == [rival]
     expect chain_against(jecken, kapelle) == [the_request]  // So the two can't swap bands.
-    expect change(paenz, band(fanfaren).put("name", "Puute")).text_at("error")
+    expect try_change_entry(paenz, band(fanfaren).put("name", "Puute").finish()).text_at("error")
       == "Pänz can't march directly behind Fanfaren, because Jecken marches directly behind Fanfaren."
 
     expect marshal().delete("/requests/{rival}").status() == 204
@@ -216,7 +202,7 @@ test "a band can't move behind its own follower, and takes that along behind any
     // This one is only refused at the commit, once the request has been written.
     trommler = entered(1, entry("Trommler", "band", 10, 2025))
     before = whole_parade()
-    expect change(fanfaren, band(trommler).put("kind", "float")).status() == 409
+    expect try_change_entry(fanfaren, band(trommler).put("kind", "float").finish()).status() == 409
     expect whole_parade() == before
 
     give_band(fanfaren, trommler)
@@ -242,7 +228,7 @@ test "of a moved promise and an accept that want one place at once, exactly one 
     rival = asked(jecken, "directly_behind", fanfaren)
     (moved, decision) = simulate(
       only: [],
-      () => tasks.all(() => change(paenz, band(fanfaren)), () => decide(rival, "accept")),
+      () => tasks.all(() => try_band(paenz, fanfaren), () => decide(rival, "accept")),
     )
 
     expect [moved.status(), decision.status()].sorted() == [200, 409]
@@ -261,7 +247,7 @@ test "of two promises that move behind one band at once, exactly one does" {
     pfeifer = entered(1, entry("Pfeifer", "band"))
     statuses = simulate(
       only: [],
-      () => tasks.map_index(2, at => change([paenz, jecken][at], band(pfeifer)).status()),
+      () => tasks.map_index(2, at => try_band([paenz, jecken][at], pfeifer).status()),
     )
 
     expect statuses.sorted() == [200, 409]
@@ -276,7 +262,7 @@ test "a request that's made as the band changes either goes along or is turned a
     (moved, made) = simulate(
       only: [],
       () => tasks.all(
-        () => change(jecken, band(fanfaren)),
+        () => try_band(jecken, fanfaren),
         () => ask(marshal(), jecken, "directly_behind", kapelle),
       ),
     )
@@ -294,10 +280,8 @@ test "an edition that races a change of band has the dancers directly behind one
   set_time_limit(120s)
   with_two_bands(() => {
     accept(the_request)
-    (moved, edition) = simulate(
-      only: [],
-      () => tasks.all(() => change(paenz, band(fanfaren)), () => publish_order()),
-    )
+    (moved, edition) =
+      simulate(only: [], () => tasks.all(() => try_band(paenz, fanfaren), () => publish_order()))
 
     expect moved.status() == 200
     stands = marshal().get("/parades/1/published").json_at("stands") == "true"
@@ -314,7 +298,7 @@ test "whatever fails, the entry and its request change together, and an answer s
   set_time_limit(5m)
   with_two_bands(() => {
     accept(the_request)
-    reply = simulate(() => change(paenz, band(fanfaren)))
+    reply = simulate(() => try_band(paenz, fanfaren))
     band_id = promised_band()
     if reply.end is :status(200) { expect band_id == fanfaren }
   })

@@ -3,8 +3,8 @@ import tasks
 import server/scenarios { kill, start }
 import ./samples { funken, jecken, paenz, with_five_groups }
 import ./scene {
-  accept_under, add_deputy, add_leader, add_parade, ask, asked, decide, entered, entry, live_order,
-  marshal, server_keys, with_server, with_token,
+  accept_under, add_deputy, add_leader, add_parade, ask, asked, decide, entered, entry, issue_token,
+  live_order, marshal, server_keys, state_of, with_server, with_token,
 }
 
 with scenarios, Keys, keys.KeyChecks = server_keys()
@@ -96,7 +96,7 @@ test "whatever fails, two opposite requests are never both accepted, and an answ
 
     expect count_with("accepted") <= 1
     for at, reply in replies {
-      status = marshal().get("/requests/{ids[at]}").text_at("status")
+      status = state_of(ids[at]).1
       if reply.end is :status(200) { expect status == "accepted" }
       if reply.end is :status(409) { expect status == "refused" and count_with("accepted") == 1 }
     }
@@ -119,7 +119,7 @@ test "an accept that races a withdrawal or a drop-out is judged wholly before it
     }))
 
     expect replies[1].status() == 204 and replies[2].status() == 200
-    status = marshal().get("/requests/{ids[2]}").text_at("status")
+    status = state_of(ids[2]).1
     is_still_first = marshal().get("/parades/1/order").int_at("groups.0.group_id") == floats[0]
     expect replies[0].status() == if is_still_first { 409 } else { 200 }
     expect status == if is_still_first { "refused" } else { "accepted" }
@@ -143,8 +143,6 @@ test "a decline that races an accept never takes the promise back" {
 
 // ## Retries
 
-fn status_of(request_id: Int) -> Text { marshal().get("/requests/{request_id}").text_at("status") }
-
 test "a late retry of a refused accept gets the same refusal, and doesn't undo a decline" {
   with_five_groups(() => {
     (obstacle, id) = (asked(funken, "ahead_of", paenz), asked(paenz, "ahead_of", funken))
@@ -158,7 +156,7 @@ test "a late retry of a refused accept gets the same refusal, and doesn't undo a
 
     retry = accept_under("k", id)
     expect retry.status() == 409 and retry.body == first.body
-    expect status_of(id) == "declined" and live_order().starts_with("Funken 0")
+    expect state_of(id).1 == "declined" and live_order().starts_with("Funken 0")
     other = accept_under("k", asked(funken, "ahead_of", jecken))
     expect other.status() == 409 and other.text_at("code") == "key_reused"
     decline = marshal().with_header("idempotency-key", "k").post("/requests/{id}/decline", "")
@@ -193,7 +191,7 @@ test "a marshal's retry gets the first reply after they've renewed their token" 
     (deputy, id) = (add_deputy(), asked(paenz, "ahead_of", funken))
     first = deputy.client.with_header("idempotency-key", "k").post("/requests/{id}/accept", "")
     expect marshal().delete("/requests/{id}").status() == 204
-    token = deputy.client.post("/accounts/{deputy.id}/token", "").text_at("token")
+    token = issue_token(deputy.client, deputy.id).text_at("token")
     renewed = with_token("deputy", token).with_header("idempotency-key", "k")
     expect renewed.post("/requests/{id}/accept", "").body == first.body
   })
@@ -205,13 +203,13 @@ test "whatever fails, a refusal that was saved is the one that a retry gets" {
     (obstacle, id) = (asked(funken, "ahead_of", paenz), asked(paenz, "ahead_of", funken))
     expect decide(obstacle, "accept").status() == 200
     twins = simulate(() => tasks.map_index(2, _ => accept_under("k", id)))
-    was_judged = status_of(id) == "refused"
+    was_judged = state_of(id).1 == "refused"
     expect decide(id, "decline").status() == 200
     expect marshal().delete("/requests/{obstacle}").status() == 204
 
     retry = accept_under("k", id)
     expect retry.status() == if was_judged { 409 } else { 200 }
-    expect status_of(id) == if was_judged { "declined" } else { "accepted" }
+    expect state_of(id).1 == if was_judged { "declined" } else { "accepted" }
     for twin in twins {
       if twin.end is :status(409) { expect twin.body == retry.body }
     }

@@ -3,8 +3,8 @@ import tasks
 import server/scenarios
 import ./samples { fanfaren, jecken, kapelle, paenz, with_five_groups }
 import ./scene {
-  add_leader, add_parade, asked, decide, drop_out, enter, entered, entry, live_order, marshal,
-  promise, server_keys, whole_parade, with_server,
+  add_leader, add_parade, asked, change_entry, decide, drop_out, enter, entered, entry, give_band,
+  live_order, marshal, promise, server_keys, state_of, whole_parade, with_server,
 }
 
 with scenarios, Keys, keys.KeyChecks = server_keys()
@@ -39,7 +39,7 @@ test "a group is entered once in a parade, however its name is typed" {
     other = entered(parade, entry("Other", "float"))
     expect marshal().patch("/groups/{other}", `{"name":"kölsche jecke"}`).text_at("code")
       == "name_taken"
-    expect marshal().patch("/groups/{other}", `{"name":"Renamed"}`).status() == 200
+    change_entry(other, `{"name":"Renamed"}`)
     expect enter(parade, entry("renamed", "float")).status() == 409
     expect enter(parade, entry("Other", "float")).status() == 201
   })
@@ -73,11 +73,6 @@ test "a group's own band is another band in its parade" {
 
 // ## A band that's promised
 
-fn give_band(group_id: Int, band_id: Int) {
-  patch = json.object().put("band_id", band_id).finish()
-  expect marshal().patch("/groups/{group_id}", patch).status() == 200
-}
-
 fn expect_promised_to(follower: Str, band_id: Int) {
   before = whole_parade()
   reply = marshal().delete("/groups/{band_id}")
@@ -96,7 +91,7 @@ test "a band can't drop out until the group that's promised the place behind it 
 
     give_band(paenz, fanfaren)
     drop_out(kapelle)
-    expect marshal().get("/requests/{accepted}").text_at("status") == "accepted"
+    expect state_of(accepted) == (fanfaren, "accepted")
     expect marshal().get("/requests/{pending}").status() == 404
     expect live_order() == "Funken 0, Fanfaren 17, Pänz 38, Jecken 53"
   })

@@ -2,8 +2,8 @@ import keys
 import server/scenarios { anonymous }
 import ./samples { funken, jecken, kapelle, paenz, reiter, wagen, with_six_groups }
 import ./scene {
-  add_leader, add_parade, asked, decide, drop_out, entered, entry, marshal, promise, server_keys,
-  with_server,
+  add_leader, add_parade, asked, assembly, change_entry, change_settings, decide, drop_out, entered,
+  entry, give_band, marshal, promise, server_keys, with_server,
 }
 
 with scenarios, Keys, keys.KeyChecks = server_keys()
@@ -50,8 +50,8 @@ test "the order follows seniority and the accepted requests, and every change to
       == `[{"horses_id":3,"drums_id":1,"distance_m":22}]`
 
     expect marshal().delete("/requests/{follow}").status() == 204
-    expect marshal().patch("/parades/1", `{"gap_m":2}`).status() == 200
-    expect marshal().patch("/groups/{dancers}", `{"length_m":30}`).status() == 200
+    change_settings(`{"gap_m":2}`)
+    change_entry(dancers, `{"length_m":30}`)
     expect column("name") == `"Funken" "Reiter" "Kapelle"`
     expect column("assembly_point_m") == "0 32 49"
   })
@@ -67,19 +67,17 @@ test "an entry can say who has horses or drums, whatever its kind" {
     expect marshal().get("/parades/1/order").json_at("warnings")
       == `[{"horses_id":2,"drums_id":3,"distance_m":5}]`
 
-    expect marshal().patch("/parades/1", `{"drum_distance_m":4}`).status() == 200
+    change_settings(`{"drum_distance_m":4}`)
     expect marshal().get("/parades/1/order").json_at("warnings") == "[]"
   })
 }
 
 // ## How seniority chooses
 
-// Each group's name and assembly point.
-fn assembly() -> Text {
+// However the six are ordered, their parade has the same length.
+fn expect_order(expected: Str) {
   order = marshal().get("/parades/1/order")
-  expect order.int_at("length_m") == 120
-  places = json.decode<List<Place>>(order.json_at("groups"))
-  places.map(place => "{place.name} {place.assembly_point_m}").join(", ")
+  expect assembly(order) == expected and order.int_at("length_m") == 120
 }
 
 const undisturbed: Str = "Funken 0, Reiter 17, Wagen 37, Kapelle 72, Jecken 97, Pänz 110"
@@ -87,18 +85,18 @@ const undisturbed: Str = "Funken 0, Reiter 17, Wagen 37, Kapelle 72, Jecken 97, 
 test "the youngest group moves up to the oldest, and back once it withdraws" {
   with_six_groups(() => {
     request = promise(paenz, "ahead_of", funken)
-    expect assembly() == "Pänz 0, Funken 15, Reiter 32, Wagen 52, Kapelle 87, Jecken 112"
+    expect_order("Pänz 0, Funken 15, Reiter 32, Wagen 52, Kapelle 87, Jecken 112")
     expect marshal().get("/parades/1/order").json_at("groups.1.possible_positions") == "[2,3,4,5,6]"
 
     expect marshal().delete("/requests/{request}").status() == 204
-    expect assembly() == undisturbed
+    expect_order(undisturbed)
   })
 }
 
 test "a group moves up no further than it must" {
   with_six_groups(() => {
     promise(paenz, "ahead_of", wagen)
-    expect assembly() == "Funken 0, Reiter 17, Pänz 37, Wagen 52, Kapelle 87, Jecken 112"
+    expect_order("Funken 0, Reiter 17, Pänz 37, Wagen 52, Kapelle 87, Jecken 112")
   })
 }
 
@@ -106,7 +104,7 @@ test "two groups move up by seniority, whichever was accepted first" {
   askers = each([paenz, jecken], [jecken, paenz])
   with_six_groups(() => {
     for asker in askers { promise(asker, "ahead_of", funken) }
-    expect assembly() == "Jecken 0, Pänz 13, Funken 28, Reiter 45, Wagen 65, Kapelle 100"
+    expect_order("Jecken 0, Pänz 13, Funken 28, Reiter 45, Wagen 65, Kapelle 100")
   })
 }
 
@@ -115,16 +113,16 @@ test "among those ahead of the oldest group, the second oldest stands as far for
     promise(paenz, "ahead_of", reiter)
     promise(reiter, "ahead_of", funken)
     promise(jecken, "ahead_of", funken)
-    expect assembly() == "Pänz 0, Reiter 15, Jecken 35, Funken 48, Wagen 65, Kapelle 100"
+    expect_order("Pänz 0, Reiter 15, Jecken 35, Funken 48, Wagen 65, Kapelle 100")
   })
 }
 
 test "a group moves up ahead of a whole block, and the warnings follow" {
   with_six_groups(() => {
-    expect marshal().patch("/groups/{funken}", `{"band_id":4}`).status() == 200
+    give_band(funken, kapelle)
     promise(funken, "directly_behind", kapelle)
     promise(paenz, "ahead_of", funken)
-    expect assembly() == "Pänz 0, Kapelle 15, Funken 40, Reiter 57, Wagen 77, Jecken 112"
+    expect_order("Pänz 0, Kapelle 15, Funken 40, Reiter 57, Wagen 77, Jecken 112")
 
     order = marshal().get("/parades/1/order")
     expect order.json_at("blocks")
@@ -135,16 +133,16 @@ test "a group moves up ahead of a whole block, and the warnings follow" {
 
 test "of two groups from one year, the one that was entered first stands further forward" {
   with_six_groups(() => {
-    expect marshal().patch("/groups/{reiter}", `{"since_year":1823}`).status() == 200
+    change_entry(reiter, `{"since_year":1823}`)
     promise(jecken, "ahead_of", reiter)
     promise(paenz, "ahead_of", funken)
-    expect assembly() == "Pänz 0, Funken 15, Jecken 32, Reiter 45, Wagen 65, Kapelle 100"
+    expect_order("Pänz 0, Funken 15, Jecken 32, Reiter 45, Wagen 65, Kapelle 100")
   })
 }
 
 test "nobody moves for a promise that seniority already keeps" {
   with_six_groups(() => {
     promise(funken, "ahead_of", paenz)
-    expect assembly() == undisturbed
+    expect_order(undisturbed)
   })
 }

@@ -1,7 +1,8 @@
 import keys
 import server/scenarios
 import ./scene {
-  add_leader, add_parade, ask, asked, entered, entry, marshal, server_keys, with_server,
+  add_leader, add_parade, ask, asked, change_entry, drop_out, entered, entry, marshal, server_keys,
+  with_server,
 }
 
 with scenarios, Keys, keys.KeyChecks = server_keys()
@@ -18,7 +19,7 @@ test "a leader asks and withdraws only for the groups that they lead now" {
     expect bo.client.get("/requests/{id}").text_at("status") == "pending"
     expect bo.client.delete("/requests/{id}").status() == 403
 
-    expect marshal().patch("/groups/{anns}", `{"leader_id":3}`).status() == 200
+    change_entry(anns, `{"leader_id":3}`)
     expect ann.client.delete("/requests/{id}").status() == 403
     expect bo.client.delete("/requests/{id}").status() == 204
     expect bo.client.get("/requests/{id}").status() == 404
@@ -54,9 +55,9 @@ test "a group only asks to march directly behind its own band" {
     expect ask(marshal(), dancers, "directly_behind", own).status() == 201
 
     // The request follows a change of band, needs one, and goes when that one drops out.
-    expect marshal().patch("/groups/{dancers}", `{"band_id":2}`).status() == 200
+    change_entry(dancers, `{"band_id":2}`)
     expect marshal().patch("/groups/{dancers}", `{"band_id":null}`).status() == 409
-    expect marshal().delete("/groups/{other}").status() == 204
+    drop_out(other)
     expect marshal().get("/parades/1/requests").int_at("items.size") == 0
   })
 }

@@ -28,13 +28,15 @@ pub data Account { id: Int, client: TestClient }
 fn add_account(name: Str, role: Str) -> Account {
   body = json.object().put("name", name).put("role", role).finish()
   id = marshal().post("/accounts", body).int_at("id")
-  Account { id, client: with_token(name, issue_token(id).text_at("token")) }
+  Account { id, client: with_token(name, issue_token(marshal(), id).text_at("token")) }
 }
 
 pub fn add_leader(name: Str) -> Account { add_account(name, "leader") }
 pub fn add_deputy(name: Str = "deputy") -> Account { add_account(name, "marshal") }
 
-pub fn issue_token(account_id: Int) -> Reply { marshal().post("/accounts/{account_id}/token", "") }
+pub fn issue_token(issuer: TestClient, account_id: Int) -> Reply {
+  issuer.post("/accounts/{account_id}/token", "")
+}
 
 pub fn add_parade() -> Int {
   marshal().post("/parades", `{"name":"Zoch","gap_m":5}`).int_at("id")
@@ -59,17 +61,24 @@ pub fn entered(parade_id: Int, take body: json.Writer) -> Int {
   enter(parade_id, body).int_at("id")
 }
 
-pub fn change_entry(group_id: Int, patch: Str) {
-  expect marshal().patch("/groups/{group_id}", patch).status() == 200
+pub fn try_change_entry(group_id: Int, patch: Str) -> Reply {
+  marshal().patch("/groups/{group_id}", patch)
+}
+
+pub fn change_entry(group_id: Int, patch: Str) -> ignorable Reply {
+  reply = try_change_entry(group_id, patch)
+  expect reply.status() == 200
+  reply
+}
+
+pub fn give_band(group_id: Int, band_id: Int) {
+  reply = change_entry(group_id, json.object().put("band_id", band_id).finish())
+  expect reply.int_at("band_id") == band_id
+  expect reply.body == marshal().get("/groups/{group_id}").body
 }
 
 pub fn drop_out(group_id: Int) {
   expect marshal().delete("/groups/{group_id}").status() == 204
-}
-
-pub fn rename(group_id: Int, name: Str) {
-  patch = json.object().put("name", name).finish()
-  expect marshal().patch("/groups/{group_id}", patch).status() == 200
 }
 
 pub fn ask(client: TestClient, group_id: Int, kind: Str, other_id: Int) -> Reply {
@@ -95,6 +104,12 @@ pub fn promise(group_id: Int, kind: Str, other_id: Int) -> ignorable Int {
 
 pub fn accept_under(key: Str, request_id: Int) -> Reply {
   marshal().with_header("idempotency-key", key).post("/requests/{request_id}/accept", "")
+}
+
+// The group that a request names, and its status.
+pub fn state_of(request_id: Int) -> (Int, Text) {
+  reply = marshal().get("/requests/{request_id}")
+  (reply.int_at("other_id"), reply.text_at("status"))
 }
 
 pub fn publish_order(parade_id: Int = 1, body: Str = `{}`) -> Reply {

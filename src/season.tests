@@ -7,8 +7,8 @@ import server/scenarios { Reply, kill, start }
 import ./model
 import ./promises { Promise, RequestKind }
 import ./scene {
-  accept_under, add_parade, ask, decide, entered, entry, marshal, publish_order, rename,
-  server_keys, with_server,
+  accept_under, add_parade, ask, change_entry, decide, drop_out, enter, entered, entry, marshal,
+  publish_order, server_keys, with_server,
 }
 
 with scenarios, Keys, keys.KeyChecks = server_keys()
@@ -334,7 +334,7 @@ fn Parade.rename_one(edit self) -> Outcome {
   at = @name_rng.below(@groups.size)
   id = @groups[at].id
   @groups[at].name = @pick_name(id)
-  rename(id, @groups[at].name)
+  change_entry(id, json.object().put("name", @groups[at].name).finish())
   if @editions.last() is some(last) and @misnamed(last.groups).has(id) {
     :misnamed
   } else {

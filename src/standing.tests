@@ -6,7 +6,7 @@ import ./samples {
 }
 import ./scene {
   add_leader, asked, assembly, change_entry, change_settings, decide, drop_out, entered, entry,
-  marshal, promise, publish_order, rename, server_keys,
+  marshal, promise, publish_order, server_keys,
 }
 
 with scenarios, Keys, keys.KeyChecks = server_keys()
@@ -153,9 +153,9 @@ test "an edition stands when all have dropped out, and a group that returns is a
 test "groups that swap names are misnamed, and the next edition tells both" {
   with_five_groups(() => {
     first = publish_order()
-    rename(funken, "Third")
-    rename(jecken, "Funken")
-    rename(funken, "Jecken")
+    change_entry(funken, `{"name":"Third"}`)
+    change_entry(jecken, `{"name":"Funken"}`)
+    change_entry(funken, `{"name":"Jecken"}`)
     expect marshal().get("/parades/1/editions/1").body == first.body
     expect findings() == "falls, misnamed [{funken},{jecken}]"
 
@@ -174,11 +174,11 @@ test "groups that swap names are misnamed, and the next edition tells both" {
 test "a group is misnamed if it takes a dropped-out group's name, but not by any other new name" {
   with_five_groups(() => {
     expect publish_order().status() == 201
-    rename(funken, "Rote Funken")
-    rename(kapelle, "KAPELLE")
+    change_entry(funken, `{"name":"Rote Funken"}`)
+    change_entry(kapelle, `{"name":"KAPELLE"}`)
     drop_out(jecken)
     expect findings() == "stands, dropped_out [{jecken}]"
-    rename(paenz, "JECKEN")
+    change_entry(paenz, `{"name":"JECKEN"}`)
     expect findings() == "falls, dropped_out [{jecken}], misnamed [{paenz}]"
 
     expect publish_order().json_at("changes")
