@@ -65,6 +65,16 @@ test "a marshal can't issue another marshal's token, and their lock-out ends tho
   })
 }
 
+test "any marshal adds a marshal's account, but only MARSHAL_TOKEN issues its token" {
+  with_server(() => {
+    second = add_deputy("Second").client
+    added = second.post("/accounts", `{"name":"Third","role":"marshal"}`)
+    expect added.status() == 201 and issue_token(second, added.int_at("id")).status() == 403
+    third = issued(marshal(), added.int_at("id"))
+    for client in [second, third] { expect client.get("/accounts").status() == 200 }
+  })
+}
+
 test "a lock-out spares what MARSHAL_TOKEN issued, and the first account's token is like any other" {
   with_server(() => {
     (second, third) = (add_deputy("Second"), add_deputy("Third"))

@@ -4,9 +4,9 @@ import tasks
 import server/scenarios { Reply }
 import ./samples { fanfaren, funken, jecken, kapelle, paenz, with_five_groups }
 import ./scene {
-  add_leader, add_parade, ask, asked, assembly, change_entry, decide, drop_out, entered, entry,
-  give_band, live_order, marshal, promise, publish_order, server_keys, state_of, try_change_entry,
-  whole_parade,
+  accept_under, add_leader, add_parade, ask, asked, assembly, chain_in, change_entry, decide,
+  drop_out, entered, entry, give_band, live_order, marshal, promise, publish_order, server_keys,
+  state_of, try_change_entry, whole_parade,
 }
 
 with scenarios, Keys, keys.KeyChecks = server_keys()
@@ -143,15 +143,44 @@ test "an edition doesn't stand while the group follows another band" {
   })
 }
 
+test "a retried accept names the old band, and doesn't move the request back" {
+  with_two_bands(() => {
+    first = accept_under("k", the_request)
+    give_band(paenz, fanfaren)
+    retry = accept_under("k", the_request)
+    expect retry.status() == 200
+      and retry.body == first.body
+      and retry.int_at("other_id") == kapelle
+    expect state_of(the_request) == (fanfaren, "accepted")
+    expect live_order() == "Funken 0, Kapelle 17, Fanfaren 42, Pänz 63, Jecken 78"
+  })
+}
+
+test "another group's refusal reads as it did, once the group in its way has a new name and band" {
+  with_two_bands(() => {
+    accept(the_request)
+    theirs = asked(jecken, "directly_behind", kapelle)
+    expect decide(theirs, "accept").status() == 409
+    refused = marshal().get("/requests/{theirs}")
+    expect refused.text_at("refusal.reason").contains("Pänz")
+    change_entry(paenz, band(fanfaren).put("name", "Puute").finish())
+    expect marshal().get("/requests/{theirs}").body == refused.body
+
+    expect decide(theirs, "decline").status() == 200
+    expect not marshal().get("/requests/{theirs}").contains("refusal")
+    accept(theirs)
+    expect live_order() == "Funken 0, Kapelle 17, Jecken 42, Fanfaren 55, Puute 76"
+  })
+}
+
 // ## A promise that can't be kept behind the new band
 
 // Expects the change to be refused whole, and returns the ids of its chain.
 fn chain_against(group_id: Int, band_id: Int) -> List<Int> {
   before = whole_parade()
   reply = try_change_entry(group_id, band(band_id).put("length_m", 99).finish())
-  expect reply.status() == 409 and reply.text_at("code") == "contradiction"
   expect whole_parade() == before
-  json.decode<List<Promise>>(reply.json_at("conflicts_with")).map(link => link.request_id)
+  chain_in(reply)
 }
 
 test "a promise can't move to a place that's promised to another, until that's withdrawn" {

@@ -3,8 +3,8 @@ import tasks
 import server/scenarios { kill, start }
 import ./samples { funken, jecken, paenz, with_five_groups }
 import ./scene {
-  accept_under, add_deputy, add_leader, add_parade, ask, asked, decide, entered, entry, issue_token,
-  live_order, marshal, server_keys, state_of, with_server, with_token,
+  accept_under, add_deputy, add_leader, add_parade, ask, asked, chain_in, decide, entered, entry,
+  issue_token, live_order, marshal, promise, server_keys, state_of, with_server, with_token,
 }
 
 with scenarios, Keys, keys.KeyChecks = server_keys()
@@ -65,6 +65,25 @@ test "a contradiction is refused with its chain, until a link is withdrawn" {
     expect marshal().delete("/requests/{links[1]}").status() == 204
     expect decide(id, "accept").status() == 200
     expect not marshal().get("/requests/{id}").contains("refusal")
+  })
+}
+
+test "a refusal shows the shortest chain, and the next one once that's broken" {
+  with_five_groups(() => {
+    short = promise(funken, "ahead_of", paenz)
+    long = [promise(funken, "ahead_of", jecken), promise(jecken, "ahead_of", paenz)]
+    id = asked(paenz, "ahead_of", funken)
+    expect chain_in(decide(id, "accept")) == [short]
+
+    expect marshal().delete("/requests/{short}").status() == 204
+    again = decide(id, "accept")
+    expect chain_in(again) == long
+    saved = marshal().get("/requests/{id}")
+    expect saved.json_at("refusal.conflicts_with") == again.json_at("conflicts_with")
+
+    expect marshal().delete("/requests/{long[1]}").status() == 204
+    expect decide(id, "accept").status() == 200
+    expect live_order() == "Pänz 0, Funken 15, Kapelle 32, Fanfaren 57, Jecken 78"
   })
 }
 
@@ -194,6 +213,16 @@ test "a marshal's retry gets the first reply after they've renewed their token" 
     token = issue_token(deputy.client, deputy.id).text_at("token")
     renewed = with_token("deputy", token).with_header("idempotency-key", "k")
     expect renewed.post("/requests/{id}/accept", "").body == first.body
+  })
+}
+
+test "two marshals can use the same key" {
+  with_five_groups(() => {
+    second = add_deputy("Second").client.with_header("idempotency-key", "k")
+    expect accept_under("k", asked(paenz, "ahead_of", funken)).status() == 200
+    id = asked(jecken, "ahead_of", funken)
+    expect second.post("/requests/{id}/accept", "").status() == 200
+    expect live_order() == "Jecken 0, Pänz 13, Funken 28, Kapelle 45, Fanfaren 70"
   })
 }
 

@@ -7,7 +7,7 @@ import ./samples {
 }
 import ./scene {
   add_deputy, add_leader, add_parade, asked, assembly, change_entry, change_settings, decide,
-  drop_out, entered, entry, marshal, publish_order, server_keys,
+  drop_out, entered, entry, live_order, marshal, publish_order, server_keys,
 }
 
 with scenarios, Keys, keys.KeyChecks = server_keys()
@@ -182,6 +182,21 @@ test "a rank only goes from a group that's dropped out, and only to one that the
     _ = entered(1, entry("Funken", "dancers", 12, 1823))
     expect assembly(publish_order(body: keep_sequence))
       == "Rote Funken 0, Wagen 17, Kapelle 52, Jecken 77, Reiter 90, Funken 105"
+  })
+}
+
+test "a group that's entered again ranks last once an edition has been published without it" {
+  with_five_groups(() => {
+    expect publish_order().status() == 201
+    drop_out(kapelle)
+    others = "Funken 0, Fanfaren 17, Jecken 38, Pänz 51"
+    expect assembly(publish_order(body: keep_sequence)) == others
+
+    again = entered(1, entry_of(kapelle))
+    third = publish_order(body: keep_sequence)
+    expect third.int_at("number") == 3 and assembly(third) == "{others}, Kapelle 66"
+    expect changes(third).map(move => move.group_id) == [again]
+    expect live_order() == "Funken 0, Kapelle 17, Fanfaren 42, Jecken 63, Pänz 76"
   })
 }
 

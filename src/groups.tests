@@ -1,10 +1,10 @@
 import keys
 import tasks
 import server/scenarios
-import ./samples { fanfaren, jecken, kapelle, paenz, with_five_groups }
+import ./samples { fanfaren, funken, jecken, kapelle, paenz, with_five_groups }
 import ./scene {
   add_leader, add_parade, asked, change_entry, decide, drop_out, enter, entered, entry, give_band,
-  live_order, marshal, promise, server_keys, state_of, whole_parade, with_server,
+  live_order, marshal, promise, server_keys, state_of, try_change_entry, whole_parade, with_server,
 }
 
 with scenarios, Keys, keys.KeyChecks = server_keys()
@@ -53,6 +53,20 @@ test "an entry has to make sense" {
     expect enter(parade + 1, entry("Funken", "dancers")).status() == 404
     expect enter(parade, entry("Funken", "dancers").put("leader_id", 99)).text_at("field")
       == "leader_id"
+  })
+}
+
+test "an entry can reach its limits, and a change that's past one saves nothing" {
+  with_five_groups(() => {
+    name = "ö".repeat(100)
+    change_entry(funken, entry(name, "dancers", 1_000, 1).finish())
+    before = whole_parade()
+    too_long = json.object().put("name", "ö".repeat(101)).finish()
+    for patch in [too_long, `{"length_m":1001}`, `{"since_year":0}`, `{"since_year":10000}`] {
+      expect try_change_entry(funken, patch).status() == 400 and whole_parade() == before
+    }
+
+    expect live_order() == "{name} 0, Kapelle 1005, Fanfaren 1030, Jecken 1051, Pänz 1064"
   })
 }
 

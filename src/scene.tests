@@ -7,6 +7,7 @@ import server/scenarios { Reply, TestClient, as_user }
 import server/test_db
 import ./database
 import ./main
+import ./promises { Promise }
 
 const marshal_token: Str = "the marshal's token for tests"
 
@@ -104,6 +105,12 @@ pub fn promise(group_id: Int, kind: Str, other_id: Int) -> ignorable Int {
 
 pub fn accept_under(key: Str, request_id: Int) -> Reply {
   marshal().with_header("idempotency-key", key).post("/requests/{request_id}/accept", "")
+}
+
+// Expects a contradiction, and returns the ids of the requests in its chain.
+pub fn chain_in(reply: Reply) -> List<Int> {
+  expect reply.status() == 409 and reply.text_at("code") == "contradiction"
+  json.decode<List<Promise>>(reply.json_at("conflicts_with")).map(link => link.request_id)
 }
 
 // The group that a request names, and its status.

@@ -1,8 +1,8 @@
 import keys
 import server/scenarios { anonymous, kill, start }
 import ./samples {
-  enter_garde, funken, jecken, kapelle, paenz, reiter, six_groups, wagen, with_first_edition,
-  with_five_groups, with_six_groups,
+  enter_garde, fanfaren, funken, jecken, kapelle, paenz, reiter, six_groups, wagen,
+  with_first_edition, with_five_groups, with_six_groups,
 }
 import ./scene {
   add_leader, asked, assembly, change_entry, change_settings, decide, drop_out, entered, entry,
@@ -136,6 +136,23 @@ test "a warning doesn't cover the same two groups the other way round" {
     change_entry(reiter, `{"has_drums":true}`)
     change_entry(kapelle, `{"has_horses":true}`)
     expect findings() == `falls, new_warnings [{"horses_id":4,"drums_id":2,"distance_m":40}]`
+  })
+}
+
+test "an edition keeps warnings that are no longer needed, and stands" {
+  with_five_groups(() => {
+    change_entry(funken, `{"has_horses":true}`)
+    first = publish_order()
+    expect first.json_at("warnings") == json.encode([
+      Warning { horses_id: funken, drums_id: kapelle, distance_m: 5 },
+      Warning { horses_id: funken, drums_id: fanfaren, distance_m: 30 },
+    ])
+
+    change_entry(funken, `{"has_horses":null}`)
+    expect marshal().get("/parades/1/editions/1").body == first.body and findings() == "stands"
+    second = publish_order()
+    expect second.status() == 201
+    expect second.json_at("warnings") == "[]" and second.json_at("changes") == "[]"
   })
 }
 
