@@ -4,11 +4,10 @@ import server/db { Tx }
 import server/row_ids { Id }
 import ./access { Groups, Marshal, Requests }
 import ./contradiction { cannot_all_be_kept }
-import ./decisions { Contradiction }
 import ./groups { Group }
+import ./objections { Contradiction }
 import ./promises { GroupId, Promise, can_all_be_kept }
 import ./requests { Request }
-import ./verdict
 
 // Whether some order keeps the moved promise and those of all the other requests.
 pub spec fn can_be_kept(moved: Promise, entered: [Group], promised: [Promise]) -> Bool {
@@ -61,7 +60,10 @@ pub fn take_request_along(
   if moved.status is :accepted {
     entered = groups.by_seniority(edit tx, request.parade_id)
     promised = requests.accepted(edit tx, request.parade_id)
-    if objection(entered, promised, moved.as_promise()) is some(why) { return why }
+
+    // The moved promise replaces the one about the old band, so that can't stand in its way.
+    others = promised.filter(promise => promise.request_id != request.id.value)
+    if objections.to_wish(entered, others, moved.as_promise()) is some(why) { return why }
   }
 
   record(marshal, edit tx, request, moved)
@@ -75,18 +77,6 @@ fn behind_new_band(request: Request, band_id: GroupId) -> Request {
     other_id: band_id,
     status: if request.status is :accepted { :accepted } else { :pending },
     refusal: none,
-  }
-}
-
-// The moved promise replaces the one about the old band, so that can't stand in its way.
-fn objection(entered: [Group], promised: [Promise], moved: Promise) -> Contradiction? {
-  others = promised.filter(promise => promise.request_id != moved.request_id)
-  match verdict.judge(entered.map(group => group.id.value), others, moved) {
-    :fits(_) => none
-    :conflicts_with(chain) => Contradiction {
-      error: decisions.explain(entered, moved, chain),
-      conflicts_with: chain,
-    }
   }
 }
 

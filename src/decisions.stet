@@ -9,9 +9,9 @@ import server/verbs { Verbs }
 import ./access { Login, Marshal, Requests }
 import ./contradiction { cannot_all_be_kept }
 import ./groups { Group }
+import ./objections { Contradiction }
 import ./promises { Promise, can_all_be_kept }
 import ./requests { Refusal, Request, Status }
-import ./verdict
 
 pub fn add_routes(edit router: http.Router<Login>) {
   // A full parade can have over 100,000 promises to go through.
@@ -22,19 +22,6 @@ pub fn add_routes(edit router: http.Router<Login>) {
   })
 
   router.change("POST /requests/:id/decline", decline)
-}
-
-// It has the fields that every error has, and the chain.
-pub data Contradiction is Json {
-  error: Text,
-  code: Text = "contradiction",
-  conflicts_with: List<Promise>,
-}
-
-// A change of band that's refused with one isn't kept for a repeat.
-pub Contradiction is row_ids.Searchable {
-  skip error
-  skip code
 }
 
 // An accepted request can be kept with all the others. A refused one can't, and its refusal names
@@ -92,17 +79,13 @@ fn accept(marshal: Marshal, edit tx: Tx, id: Id<Requests>) -> http.Noted<db.NoNo
 
   entered = groups.by_seniority(edit tx, request.parade_id)
   promised = requests.accepted(edit tx, request.parade_id)
-  wish = request.as_promise()
-  answer: Answer = match verdict.judge(entered.map(group => group.id.value), promised, wish) {
-    :fits(_) => :yes(record(marshal, edit tx, request, :accepted))
-    :conflicts_with(chain) => {
-      reason = explain(entered, wish, chain)
-      _ = record(marshal, edit tx, request, :refused, Refusal { reason, conflicts_with: chain })
-      :no(Contradiction { error: reason, conflicts_with: chain })
-    }
+  if objections.to_wish(entered, promised, request.as_promise()) is some(why) {
+    refusal = Refusal { reason: why.error, conflicts_with: why.conflicts_with }
+    _ = record(marshal, edit tx, request, :refused, refusal)
+    return http.Noted { note: (), reply: :no(why) }
   }
 
-  http.Noted { note: (), reply: answer }
+  http.Noted { note: (), reply: :yes(record(marshal, edit tx, request, :accepted)) }
 }
 
 // This runs once the decision is saved, so a 409 doesn't roll it back.
@@ -153,12 +136,4 @@ fn record(
   decided = Request { ..request, status, refusal: refusal.map(why => json.AsText(why)) }
   tx.save(access.decidable_requests(marshal), request, decided)
   decided
-}
-
-pub fn explain(entered: [Group], wish: Promise, chain: [Promise]) -> Text {
-  names = Map.of(entered, group => (group.id.value, copy group.entry.value.name))
-  links =
-    chain.map(link => "{names[link.group_id]} marches {link.kind.words} {names[link.other_id]}")
-  wanted = "{names[wish.group_id]} can't march {wish.kind.words} {names[wish.other_id]}"
-  "{wanted}, because {links.join(", and ")}."
 }

@@ -11,7 +11,7 @@ import server/row_ids { Id }
 import server/verbs { Verbs }
 import ./access { Groups, Login, Marshal, Member, Parades }
 import ./band_change
-import ./decisions { Contradiction }
+import ./objections { Contradiction }
 import ./parades
 import ./street { Marcher }
 import ./values { Length, Name, Paging }
