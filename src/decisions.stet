@@ -9,15 +9,13 @@ import server/verbs { Verbs }
 import ./access { Login, Marshal, Requests }
 import ./contradiction { cannot_all_be_kept }
 import ./groups { Group }
-import ./objections { Contradiction }
+import ./objections { Answer, Contradiction }
 import ./promises { Promise, can_all_be_kept }
 import ./requests { Refusal, Request, Status }
 
 pub fn add_routes(edit router: http.Router<Login>) {
   // A full parade can have over 100,000 promises to go through.
   router.with(http.Options { cpu: 2s }, slow => {
-    // `change` would let another call use a refusal's key, and a late retry would then lose its
-    // reply.
     slow.change_then("POST /requests/:id/accept", accept, show_answer)
   })
 
@@ -50,14 +48,14 @@ pub spec fn is_justified(
     and every link in why.conflicts_with { promised.has(link) }
 }
 
-// What an idempotency key remembers. It's the whole reply, since the request may change or go.
-type Answer = yes(Request) | no(Contradiction)
-Answer is Json { is_saved = true }
-
 // The transaction is serializable, so of two requests that contradict each other and are accepted
 // at once, one is run again and then sees the other. A refused or declined request is judged
 // afresh.
-fn accept(marshal: Marshal, edit tx: Tx, id: Id<Requests>) -> http.Noted<db.NoNote, Answer> {
+fn accept(
+  marshal: Marshal,
+  edit tx: Tx,
+  id: Id<Requests>,
+) -> http.Noted<db.NoNote, Answer<Request, Contradiction>> {
   // Unless it's accepted already, it gets one decision, and main.stet claims that this is right.
   claim record.calls.size <= 1
   claim before record(_, _, _, status, _) { status is :accepted | :refused }
@@ -88,16 +86,13 @@ fn accept(marshal: Marshal, edit tx: Tx, id: Id<Requests>) -> http.Noted<db.NoNo
   http.Noted { note: (), reply: :yes(record(marshal, edit tx, request, :accepted)) }
 }
 
-// This runs once the decision is saved, so a 409 doesn't roll it back.
-fn show_answer(_: Marshal, edit _tx: Tx, answer: Answer) -> http.Response? {
+// A retry gets the answer as it was saved, since the request may have changed or gone.
+fn show_answer(_: Marshal, edit _tx: Tx, answer: Answer<Request, Contradiction>) -> http.Response? {
   claim if succeeds {
     result?.status == if answer is :yes(_) { 200 } else { 409 }
   }
 
-  match answer {
-    :yes(request) => http.json(200, json.encode(request))
-    :no(why) => http.json(409, json.encode(why))
-  }
+  answer.respond()
 }
 
 fn decline(marshal: Marshal, edit tx: Tx, id: Id<Requests>) -> Request {

@@ -11,7 +11,7 @@ import server/row_ids { Id }
 import server/verbs { Verbs }
 import ./access { Groups, Login, Marshal, Member, Parades }
 import ./band_change
-import ./objections { Contradiction }
+import ./objections { Answer, BandPromised, Contradiction }
 import ./parades
 import ./street { Marcher }
 import ./values { Length, Name, Paging }
@@ -96,31 +96,19 @@ fn add_group(marshal: Marshal, edit tx: Tx, id: Id<Parades>, new: Entry) -> Crea
 
 fn show_group(_: Member, edit tx: Tx, id: Id<Groups>) -> Group { find(edit tx, id) }
 
-// An error couldn't carry the chain, and a plain response wouldn't be kept for a repeat.
-type ChangeReply = changed(Group) | refused(Contradiction)
-
-ChangeReply is http.Reply {
-  fn respond(take self) -> http.Response {
-    match self {
-      :changed(group) => http.json(200, json.encode(group))
-      :refused(why) => http.json(409, json.encode(why))
-    }
-  }
-}
-
 fn change_group(
   marshal: Marshal,
   edit tx: Tx,
   id: Id<Groups>,
   patch: http.Patch<Entry>,
-) -> ChangeReply {
+) -> Answer<Group, Contradiction> {
   before = find(edit tx, id)
   entry = patch.applied_to(before.entry.value)
   check_entry(marshal, edit tx, before.parade_id, id, entry)
 
   if entry.band_id is some(band_id) and band_id != before.entry.value.band_id {
     if band_change.take_request_along(marshal, edit tx, id, band_id) is some(why) {
-      return :refused(why)
+      return :no(why)
     }
   }
 
@@ -128,13 +116,14 @@ fn change_group(
   groups = access.editable_groups(marshal)
   tx.save(groups, before, after)
   tx.must_change("update {groups} set name_key = {unicode.name_key(entry.name)} where id = {id}")
-  :changed(after)
+  :yes(after)
 }
 
-// An error's message is logged, so it couldn't have a group's name.
-data BandPromised is Json { error: Text, code: Text = "band_promised" }
-
-fn remove_group(marshal: Marshal, edit tx: Tx, id: Id<Groups>) -> http.Response {
+fn remove_group(
+  marshal: Marshal,
+  edit tx: Tx,
+  id: Id<Groups>,
+) -> Answer<http.NoContent, BandPromised> {
   follower = tx.one<Text>("""
     select asker.name from {access.requests()} promise
     join {access.groups()} asker on asker.id = promise.group_id
@@ -144,11 +133,11 @@ fn remove_group(marshal: Marshal, edit tx: Tx, id: Id<Groups>) -> http.Response 
   if follower is some(name) {
     why = "{name} is promised the place directly behind this band. "
       + "Change its band or withdraw its request first."
-    return http.json(409, json.encode(BandPromised { error: why }))
+    return :no(BandPromised { error: why })
   }
 
   tx.must_change("delete from {access.editable_groups(marshal)} where id = {id}")
-  http.empty(204)
+  :yes(())
 }
 
 // The database would refuse these too, but without saying what's wrong. `own_id` is none for a new
