@@ -19,11 +19,20 @@ pub type Role = leader | marshal
 pub Role is Json
 pub Role is Row
 
-// The first marshal's token is a setting, so it has no hash. Every other is stored, as its hash.
-pub type Login { account_id: Int, token_hash: [u8; 32]? }
+// The token that a call came with. MARSHAL_TOKEN is a setting, so no lock-out can end it. Every
+// other token was issued for an account, and is stored there as its hash.
+pub type Login = marshal_token | issued(IssuedToken)
+pub type IssuedToken { pub readonly account_id: Int, hash: [u8; 32] }
 
-// A migration adds this account.
+// A migration adds this account. MARSHAL_TOKEN signs in as it, and it can have an issued token too.
 const first_marshal_id = 1
+
+fn Login.account_id(self) -> Int {
+  match self {
+    :marshal_token => first_marshal_id
+    :issued(token) => token.account_id
+  }
+}
 
 data TokenOwner is Row { id: Int, role: Role }
 
@@ -33,8 +42,11 @@ pub fn sign_in(request: http.SignInRequest, marshal_token: keys.Key) -> auth.Sig
   }
 
   if proof is not none {
-    first = Login { account_id: first_marshal_id, token_hash: none }
-    return auth.by_proof_lookup_with_id(proof, _ => :found(first, Int(Role.marshal)), account_of)
+    return auth.by_proof_lookup_with_id(
+      proof,
+      _ => :found(Login.marshal_token, Int(Role.marshal)),
+      account_of,
+    )
   }
 
   auth.by_hash_with_id(request.bearer(), find_login, account_of)
@@ -42,16 +54,16 @@ pub fn sign_in(request: http.SignInRequest, marshal_token: keys.Key) -> auth.Sig
 
 fn find_login(take hash: [u8; 32]) -> auth.LookupResult<Login> {
   owner = Accounts.whole().find_by_token<TokenOwner>("token_hash", hash) else return :unknown
-  :found(Login { account_id: owner.id, token_hash: hash }, Int(owner.role))
+  :found(:issued(IssuedToken { account_id: owner.id, hash }), Int(owner.role))
 }
 
-fn account_of(login: Login) -> Text { "{login.account_id}" }
+fn account_of(login: Login) -> Text { "{login.account_id()}" }
 
 // Seconds can pass between the sign-in and the handler, so its transaction looks at the token
 // again.
 fn Login.confirm(self, edit tx: Tx) {
-  hash = @token_hash else return
-  if tx.one<Int>("select id from {Accounts.rows()} where token_hash = {hash}") is none {
+  :issued(token) = self else return
+  if tx.one<Int>("select id from {Accounts.rows()} where token_hash = {token.hash}") is none {
     fail error.new(401, "sign in to do this")
   }
 }
@@ -64,19 +76,18 @@ pub Member is verbs.Caller<Login> {
 
   fn admit(take by: MaybeStaff<Login>, _given: (), edit tx: Tx) -> Member {
     by.caller.id.confirm(edit tx)
-    Member { account_id: by.caller.id.account_id, is_marshal: by.staff is not none }
+    Member { account_id: by.caller.id.account_id(), is_marshal: by.staff is not none }
   }
 }
 
-// The account is none for MARSHAL_TOKEN itself, which no lock-out can end.
-pub check Marshal { pub readonly account_id: Int? }
+pub check Marshal { pub readonly login: Login }
 
 pub Marshal is verbs.Caller<Login> {
   checks = ["current token"]
 
   fn admit(take by: Staff<Login>, _given: (), edit tx: Tx) -> Marshal {
     by.id.confirm(edit tx)
-    Marshal { account_id: if by.id.token_hash is none { none } else { by.id.account_id } }
+    Marshal { login: by.id }
   }
 }
 
@@ -95,8 +106,10 @@ pub fn editable_accounts(_: Marshal) -> sql.Writable<Accounts, sql.Everyone> { A
 
 // The accounts whose tokens the caller may issue. Only MARSHAL_TOKEN may issue another marshal's.
 pub fn issuable_accounts(marshal: Marshal) -> sql.Writable<Accounts, sql.Everyone> {
-  own_id = marshal.account_id else return Accounts.rows()
-  Accounts.rows().where("role = 'leader' or id = {own_id}")
+  match marshal.login {
+    :marshal_token => Accounts.rows()
+    :issued(token) => Accounts.rows().where("role = 'leader' or id = {token.account_id}")
+  }
 }
 
 pub type Parades {}

@@ -24,7 +24,7 @@ import ./standing
 // agreement (src/changes.stet).
 claim never uses Db.write except [
   accounts.add_account,
-  accounts.replace_token,
+  accounts.issue_token_or_lock_out,
   band_change.record,
   decisions.record,
   editions.record,
