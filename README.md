@@ -171,7 +171,7 @@ with a 500 or another error.
 - For each of a group's possible positions, some order has it there and keeps every promise. Its own
   position is among them. That none is missing is only tested.
 
-**Proved of the decisions** (src/main.stet, src/lineup.stet and src/changes.stet):
+**Proved of the decisions** (src/main.stet, src/lineup.stet and src/proofs/agreement.stet):
 - Lining up never says that there's no order when there is one.
 - On every route, a request is only saved as accepted if some order keeps it along with its parade's
   accepted ones. It's only saved as refused if none does, and then with a chain of accepted requests

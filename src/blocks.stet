@@ -50,6 +50,13 @@ pub spec fn Blocks.divides(self, groups: [GroupId], promises: [Promise]) -> Bool
     and every group, _ in @numbers { groups.has(group) }
 }
 
+// The piece has the groups of just those blocks whose numbers are in `placed`.
+pub spec fn is_made_of(piece: [GroupId], placed: BitSet, joined: Blocks) -> Bool {
+  every number, block in joined.members {
+    every group in block { piece.has(group) == placed.has(number) }
+  }
+}
+
 // The blocks come in the order that their first groups have in `groups`. Returns none if a group
 // would be in no block or in two, as when two groups are promised the place behind one band.
 pub fn join(groups: [GroupId], promises: [Promise]) -> Blocks? {

@@ -1,7 +1,6 @@
 // Puts the groups in one marching order.
 import bitset { BitSet }
-import ./blocks { Blocks, is_block }
-import ./heads { is_made_of }
+import ./blocks { Blocks, is_block, is_made_of }
 import ./promises {
   AnyOrder, GroupId, Promise, can_all_be_kept, has_each_once, has_no_repeats, honors,
   is_marching_order, is_valid_order, place,

@@ -21,7 +21,7 @@ import ./requests { Request }
 import ./standing
 
 // Only these functions write. Before you add one, see that it keeps the accepted requests in
-// agreement (src/changes.stet).
+// agreement (src/proofs/agreement.stet).
 claim never uses Db.write except [
   accounts.add_account,
   accounts.issue_token_or_lock_out,

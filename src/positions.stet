@@ -5,9 +5,9 @@
 // So it can have a position if just the right number of the open groups can go ahead of it.
 // A search proposes which go ahead, and a position only counts once a proved trial has reached it.
 import bitset { BitSet }
-import ./blocks { Blocks }
-import ./heads { is_made_of, is_valid_head }
+import ./blocks { Blocks, is_made_of }
 import ./promises { AnyOrder, GroupId, Promise, can_all_be_kept, is_valid_order, place }
+import ./proofs/free_blocks { is_valid_head }
 import ./trial { are_starts_of, can_march_at }
 
 // Positions count from 1. Finding them all is NP-hard, so the search has a limit, and `undecided`
@@ -85,15 +85,15 @@ fn search_order(by_seniority: [GroupId], promises: [Promise]) -> List<GroupId> {
     invariant is_made_of(order, placed, joined) and is_valid_head(order, by_seniority, promises)
 
     block = joined.members[ranked[next]]
-    proof heads.waiting_means(order, placed, joined, waits_for, by_seniority, promises)
-    proof heads.free_block_may_follow(order, block, by_seniority, promises)
+    proof free_blocks.waiting_means(order, placed, joined, waits_for, by_seniority, promises)
+    proof free_blocks.free_block_may_follow(order, block, by_seniority, promises)
     order.extend(block)
     placed.add(ranked[next])
   }
 
   prove every number, block in joined.members { by_seniority.has(block[0]) and ranked.has(number) }
-  proof heads.waiting_means(order, placed, joined, waits_for, by_seniority, promises)
-  proof heads.some_block_is_free(order, joined.members, by_seniority, promises)
+  proof free_blocks.waiting_means(order, placed, joined, waits_for, by_seniority, promises)
+  proof free_blocks.some_block_is_free(order, joined.members, by_seniority, promises)
   order
 }
 

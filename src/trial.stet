@@ -1,8 +1,8 @@
 // Shows that a position is possible, by letting other blocks go first until a block has it.
 import bitset { BitSet }
-import ./blocks { Blocks }
-import ./heads { is_free, is_made_of, is_valid_head }
+import ./blocks { Blocks, is_made_of }
 import ./promises { AnyOrder, GroupId, Promise, can_all_be_kept, is_valid_order, place }
+import ./proofs/free_blocks { is_free, is_valid_head }
 
 // Some order has the group at this position, counting from 1, and keeps every promise.
 pub spec fn can_march_at(
@@ -91,7 +91,7 @@ fn openings(
     invariant is_valid_head(head, groups, promises) and is_made_of(head, gone, joined)
     invariant position == head.size + 1 and not gone.has(own)
 
-    proof heads.waiting_means(head, gone, joined, waits_for, groups, promises)
+    proof free_blocks.waiting_means(head, gone, joined, waits_for, groups, promises)
     if gone.has_all(waits_for[own]) {
       proof free_block_can_start(head, joined.members[own], groups, promises)
       starts.push(position)
@@ -103,7 +103,7 @@ fn openings(
     }
 
     position += joined.members[next].size
-    proof heads.free_block_may_follow(head, joined.members[next], groups, promises)
+    proof free_blocks.free_block_may_follow(head, joined.members[next], groups, promises)
     spec head = head + joined.members[next]
     gone.add(next)
   }
@@ -122,13 +122,13 @@ proof fn free_block_can_start(
   require every group in block { groups.has(group) and not head.has(group) }
   claim can_start_at(block, head.size + 1, groups, promises)
 
-  heads.free_block_may_follow(head, block, groups, promises)
+  free_blocks.free_block_may_follow(head, block, groups, promises)
   prove every valid: AnyOrder {
     if is_valid_order(valid.groups, groups, promises) {
       can_start_at(block, head.size + 1, groups, promises)
     }
   } by {
-    heads.head_can_be_finished(head + block, valid.groups, groups, promises)
+    free_blocks.head_can_be_finished(head + block, valid.groups, groups, promises)
   }
 }
 

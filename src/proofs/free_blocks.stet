@@ -1,7 +1,9 @@
-// Lemmas about building an order a block at a time. A head is the part that's been built so far.
+// Why sending off free blocks one by one can always end in a valid order. A head is the blocks that
+// have gone so far. Only the possible positions rest on this: lineup.stet builds from the tail.
 import bitset { BitSet }
-import ./blocks { Blocks, is_block, stands_together }
-import ./promises {
+import ./agreement { leaving_keeps, others }
+import ../blocks { Blocks, is_block, is_made_of, stands_together }
+import ../promises {
   AnyOrder, GroupId, Promise, can_all_be_kept, has_no_repeats, honors, is_valid_order, place,
 }
 
@@ -20,13 +22,6 @@ pub spec fn is_valid_head(head: [GroupId], groups: [GroupId], promises: [Promise
 pub spec fn is_free(block: [GroupId], head: [GroupId], promises: [Promise]) -> Bool {
   every promise in promises {
     if block.has(promise.rear()) { block.has(promise.front()) or head.has(promise.front()) }
-  }
-}
-
-// The head has the groups of just those blocks whose numbers are in `placed`.
-pub spec fn is_made_of(head: [GroupId], placed: BitSet, joined: Blocks) -> Bool {
-  every number, block in joined.members {
-    every group in block { head.has(group) == placed.has(number) }
   }
 }
 
@@ -85,14 +80,6 @@ proof fn block_keeps_its_own(block: [GroupId], groups: [GroupId], promises: [Pro
   }
 }
 
-pub proof fn joining_keeps(head: [GroupId], rest: [GroupId], promise: Promise) {
-  require every group in rest { not head.has(group) }
-  claim if honors(head, promise) or honors(rest, promise) { honors(head + rest, promise) }
-  claim if promise.kind is :ahead_of and head.has(promise.group_id) and rest.has(promise.other_id) {
-    honors(head + rest, promise)
-  }
-}
-
 // A head that has every free block is complete. Otherwise, take the first group of a valid order
 // that the head lacks: its block would be free.
 pub proof fn some_block_is_free(
@@ -133,36 +120,6 @@ pub proof fn some_block_is_free(
       }
     }
   }
-}
-
-// The order without some of its groups.
-pub spec fn others(order: [GroupId], gone: [GroupId]) -> [GroupId] {
-  order.filter(group => not gone.has(group))
-}
-
-// When some groups leave an order, it still keeps the promises among the others.
-pub proof fn leaving_keeps(order: [GroupId], gone: [GroupId], promises: [Promise]) {
-  require has_no_repeats(order)
-  claim has_no_repeats(others(order, gone))
-  claim every promise in promises {
-    if honors(order, promise)
-        and not gone.has(promise.group_id)
-        and not gone.has(promise.other_id) {
-      honors(others(order, gone), promise)
-    }
-  } by {
-    spec front = place(order, promise.front())
-    spec rear = place(order, promise.rear())
-    moves_up(order, gone, front)
-    moves_up(order, gone, rear)
-  }
-}
-
-proof fn moves_up(order: [GroupId], gone: [GroupId], at: Int) {
-  require has_no_repeats(order), 0 <= at < order.size, not gone.has(order[at])
-  claim others(order, gone)
-    == others(order[..at], gone) + [order[at]] + others(order[at + 1..], gone)
-  claim place(others(order, gone), order[at]) == others(order[..at], gone).size
 }
 
 // The groups that a head lacks can follow it as they stand in any valid order.
