@@ -165,56 +165,39 @@ pub fn Blocks.ends(self, promise: Promise) -> (Int, Int) {
   (@number_of(promise.front()), @number_of(promise.rear()))
 }
 
-// For each block, the others that a promise puts ahead of it.
-pub fn Blocks.waits_for(self, promises: [Promise]) -> List<BitSet> {
-  claim @is_waiting_list(result, promises)
+pub type Side = ahead | behind
 
-  var waits_for = List.filled_by(@members.size, _ => BitSet.new())
+// For each block, the others that a promise puts on that side of it.
+pub fn Blocks.links(self, side: Side, promises: [Promise]) -> List<BitSet> {
+  claim @are_links(result, side, promises)
+
+  var links = List.filled_by(@members.size, _ => BitSet.new())
   for at, promise in promises {
-    invariant @is_waiting_list(waits_for, promises[..at])
+    invariant @are_links(links, side, promises[..at])
 
     (front, rear) = @ends(promise)
-    if front != rear { waits_for[rear].add(front) }
+    (own, other) = if side is :ahead { (rear, front) } else { (front, rear) }
+    if own != other { links[own].add(other) }
   }
 
-  waits_for
-}
-
-// For each block, the others that a promise puts behind it.
-pub fn Blocks.holds_up(self, promises: [Promise]) -> List<BitSet> {
-  claim @is_holding_list(result, promises)
-
-  var holds_up = List.filled_by(@members.size, _ => BitSet.new())
-  for at, promise in promises {
-    invariant @is_holding_list(holds_up, promises[..at])
-
-    (front, rear) = @ends(promise)
-    if front != rear { holds_up[front].add(rear) }
-  }
-
-  holds_up
+  links
 }
 
 pub spec fn Blocks.number(self, group: GroupId) -> Int { @numbers.get(group) else -1 }
 
-pub spec fn Blocks.is_waiting_list(self, waits_for: [BitSet], promises: [Promise]) -> Bool {
-  waits_for.size == @members.size and every rear in 0..waits_for.size {
-    every front: Int {
-      waits_for[rear].has(front)
-        == (front != rear and any promise in promises {
-          @number(promise.front()) == front and @number(promise.rear()) == rear
-        })
+pub spec fn Blocks.are_links(self, links: [BitSet], side: Side, promises: [Promise]) -> Bool {
+  links.size == @members.size and every own in 0..links.size {
+    every other: Int {
+      links[own].has(other) == match side {
+        :ahead => @is_promised_ahead(other, own, promises)
+        :behind => @is_promised_ahead(own, other, promises)
+      }
     }
   }
 }
 
-pub spec fn Blocks.is_holding_list(self, holds_up: [BitSet], promises: [Promise]) -> Bool {
-  holds_up.size == @members.size and every front in 0..holds_up.size {
-    every rear: Int {
-      holds_up[front].has(rear)
-        == (front != rear and any promise in promises {
-          @number(promise.front()) == front and @number(promise.rear()) == rear
-        })
-    }
+spec fn Blocks.is_promised_ahead(self, front: Int, rear: Int, promises: [Promise]) -> Bool {
+  front != rear and any promise in promises {
+    @number(promise.front()) == front and @number(promise.rear()) == rear
   }
 }

@@ -111,7 +111,7 @@ fn order_blocks(by_seniority: [GroupId], promises: [Promise]) -> Lineup? {
   }
 
   joined = try blocks.join(by_seniority, promises)
-  holds_up = joined.holds_up(promises)
+  holds_up = joined.links(:behind, promises)
   ranked = rank_blocks(joined, by_seniority)
   spec agree = can_all_be_kept(by_seniority, promises)
   prove if agree {

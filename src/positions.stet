@@ -32,7 +32,7 @@ pub fn of_each(
 
   searched = search_order(by_seniority, promises)
   joined = blocks.join(searched, promises) else panic("the order keeps the promises")
-  waits_for = joined.waits_for(promises)
+  waits_for = joined.links(:ahead, promises)
   all_blocks = relate_blocks(joined, waits_for)
 
   var of_blocks = List<Positions>(), guesses_left = guesses
@@ -75,7 +75,7 @@ fn search_order(by_seniority: [GroupId], promises: [Promise]) -> List<GroupId> {
   claim is_valid_order(result, by_seniority, promises)
 
   joined = blocks.join(by_seniority, promises) else panic("the promises can all be kept")
-  waits_for = joined.waits_for(promises)
+  waits_for = joined.links(:ahead, promises)
 
   // A block is listed once for each of its groups.
   ranked = by_seniority.map(group => joined.number_of(group))

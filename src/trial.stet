@@ -48,7 +48,7 @@ pub fn starts(
 ) -> List<Int> {
   require own < joined.members.size
   proved require is_valid_order(order, order, promises), can_all_be_kept(order, promises)
-  proved require joined.divides(order, promises), joined.is_waiting_list(waits_for, promises)
+  proved require joined.divides(order, promises), joined.are_links(waits_for, :ahead, promises)
   claim are_starts_of(result, joined.members[own], order, promises)
 
   block = joined.members[own]
@@ -82,7 +82,7 @@ fn openings(
 ) -> List<Size> {
   require own < joined.members.size
   proved require can_all_be_kept(groups, promises), joined.divides(groups, promises)
-  proved require joined.is_waiting_list(waits_for, promises)
+  proved require joined.are_links(waits_for, :ahead, promises)
   claim every start in result { can_start_at(joined.members[own], start, groups, promises) }
 
   var starts = List<Size>(), gone = BitSet.new(), position: Size = 1

@@ -35,7 +35,7 @@ pub proof fn waiting_means(
   promises: [Promise],
 ) {
   require can_all_be_kept(groups, promises), joined.divides(groups, promises)
-  require joined.is_waiting_list(waits_for, promises), is_made_of(head, placed, joined)
+  require joined.are_links(waits_for, :ahead, promises), is_made_of(head, placed, joined)
   claim every number, block in joined.members {
     is_free(block, head, promises) == every front: Int {
       if waits_for[number].has(front) { placed.has(front) }

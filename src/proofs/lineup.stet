@@ -60,7 +60,7 @@ proof fn holding_up_means(
   promises: [Promise],
 ) {
   require can_all_be_kept(groups, promises), joined.divides(groups, promises)
-  require joined.is_holding_list(holds_up, promises), is_made_of(tail, placed, joined)
+  require joined.are_links(holds_up, :behind, promises), is_made_of(tail, placed, joined)
   claim every number, block in joined.members {
     may_precede(block, tail, promises)
       == (not placed.has(number) and every rear: Int {
