@@ -30,8 +30,10 @@ pub fn of_each(
       and every position in found.possible { can_march_at(order[at], position, order, promises) }
   }
 
-  searched = search_order(by_seniority, promises)
-  joined = blocks.join(searched, promises) else panic("the order keeps the promises")
+  // The search needs the blocks numbered so that each comes after all that it waits for. Numbering
+  // them as in `order` would do that too, but tends to settle fewer positions within the limit.
+  joined = blocks.join(sort_topologically(by_seniority, promises), promises)
+    else panic("the order keeps the promises")
   waits_for = joined.links(:ahead, promises)
   all_blocks = relate_blocks(joined, waits_for)
 
@@ -67,34 +69,33 @@ pub fn of_each(
   of_groups
 }
 
-// The order in which the search meets the groups: of the blocks that wait for no other, the one
-// with the most senior group is next. It decides which positions are settled within the limit, and
-// in a tangled parade the marching order itself tends to settle fewer.
-fn search_order(by_seniority: [GroupId], promises: [Promise]) -> List<GroupId> {
-  proved require can_all_be_kept(by_seniority, promises)
-  claim is_valid_order(result, by_seniority, promises)
+// Lists each block as soon as it waits for no other, and breaks ties by the sequence of `groups`.
+// Nobody marches like this. It only decides which positions the search tries first.
+fn sort_topologically(groups: [GroupId], promises: [Promise]) -> List<GroupId> {
+  proved require can_all_be_kept(groups, promises)
+  claim is_valid_order(result, groups, promises)
 
-  joined = blocks.join(by_seniority, promises) else panic("the promises can all be kept")
+  joined = blocks.join(groups, promises) else panic("the promises can all be kept")
   waits_for = joined.links(:ahead, promises)
 
   // A block is listed once for each of its groups.
-  ranked = by_seniority.map(group => joined.number_of(group))
-  var order = List<GroupId>(), placed = BitSet.new()
-  while ranked.find_where(block => not placed.has(block) and placed.has_all(waits_for[block]))
+  numbers = groups.map(group => joined.number_of(group))
+  var sorted = List<GroupId>(), placed = BitSet.new()
+  while numbers.find_where(block => not placed.has(block) and placed.has_all(waits_for[block]))
       is some(next) {
-    invariant is_made_of(order, placed, joined) and is_valid_head(order, by_seniority, promises)
+    invariant is_made_of(sorted, placed, joined) and is_valid_head(sorted, groups, promises)
 
-    block = joined.members[ranked[next]]
-    proof free_blocks.waiting_means(order, placed, joined, waits_for, by_seniority, promises)
-    proof free_blocks.free_block_may_follow(order, block, by_seniority, promises)
-    order.extend(block)
-    placed.add(ranked[next])
+    block = joined.members[numbers[next]]
+    proof free_blocks.waiting_means(sorted, placed, joined, waits_for, groups, promises)
+    proof free_blocks.free_block_may_follow(sorted, block, groups, promises)
+    sorted.extend(block)
+    placed.add(numbers[next])
   }
 
-  prove every number, block in joined.members { by_seniority.has(block[0]) and ranked.has(number) }
-  proof free_blocks.waiting_means(order, placed, joined, waits_for, by_seniority, promises)
-  proof free_blocks.some_block_is_free(order, joined.members, by_seniority, promises)
-  order
+  prove every number, block in joined.members { groups.has(block[0]) and numbers.has(number) }
+  proof free_blocks.waiting_means(sorted, placed, joined, waits_for, groups, promises)
+  proof free_blocks.some_block_is_free(sorted, joined.members, groups, promises)
+  sorted
 }
 
 fn Positions.further_back(self, offset: Size) -> Positions {
@@ -104,7 +105,7 @@ fn Positions.further_back(self, offset: Size) -> Positions {
   }
 }
 
-// A set holds groups by their index in the search order, and always holds whole blocks.
+// A set holds groups by their index in the topological sort, and always holds whole blocks.
 type Block {
   start: Size,
   size: Size,
@@ -112,7 +113,7 @@ type Block {
   and_behind: BitSet,  // this block, and all that has to march behind it
 }
 
-// The blocks are in search order, so each comes after all that have to be ahead of it.
+// The blocks are sorted topologically, so each comes after all that have to be ahead of it.
 fn relate_blocks(joined: Blocks, waits_for: [BitSet]) -> List<Block> {
   var related = List<Block>(), start = 0
   for members in joined.members {
