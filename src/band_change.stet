@@ -12,7 +12,7 @@ import ./requests { Request }
 // Whether some order keeps the moved promise and those of all the other requests.
 pub spec fn can_be_kept(moved: Promise, entered: [Group], promised: [Promise]) -> Bool {
   others = promised.filter(promise => promise.request_id != moved.request_id)
-  can_all_be_kept(entered.map(group => group.id.value), others + [moved])
+  can_all_be_kept(groups.ids(entered), others + [moved])
 }
 
 // The chain can't use the promise about the old band.

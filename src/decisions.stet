@@ -38,9 +38,7 @@ pub spec fn is_justified(
     other_id: request.other_id,
   }
 
-  if can_all_be_kept(entered.map(group => group.id.value), promised + [wish]) {
-    return status is :accepted
-  }
+  if can_all_be_kept(groups.ids(entered), promised + [wish]) { return status is :accepted }
 
   status is :refused
     and refusal is some(why)

@@ -121,7 +121,7 @@ pub spec fn is_fit_to_publish(
   entered: [Group],
   promised: [Promise],
 ) -> Bool {
-  ids = entered.map(group => group.id.value)
+  ids = groups.ids(entered)
   order = drafted.groups.map(group => group.group_id)
   if not has_no_repeats(ids) { return true }
 
@@ -133,12 +133,12 @@ pub spec fn is_fit_to_publish(
 }
 
 fn draft(parade: Parade, by_seniority: [Group], promised: [Promise], kept: [GroupId]) -> Layout {
-  spec ids = by_seniority.map(group => group.id.value)
+  spec ids = groups.ids(by_seniority)
   claim is_fit_to_publish(result, parade, by_seniority, promised)
   claim follows_seniority(result.sequence(), rank(ids, kept), promised)
   claim spares_bystanders(result.sequence(), rank(ids, kept), promised)
 
-  ranked = rank(by_seniority.map(group => group.id.value), kept)
+  ranked = rank(groups.ids(by_seniority), kept)
   lined = lineup.line_up(ranked, promised) else panic("each promise was judged against the others")
   prove if has_no_repeats(ids) { has_each_once(lined.order, ids) } by {
     prove promises.is_valid_order(lined.order, ids, [])

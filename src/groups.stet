@@ -13,6 +13,7 @@ import ./access { Groups, Login, Marshal, Member, Parades }
 import ./band_change
 import ./objections { Answer, BandPromised, Contradiction }
 import ./parades
+import ./promises { GroupId }
 import ./street { Marcher }
 import ./values { Length, Name, Paging }
 
@@ -57,6 +58,13 @@ pub fn Group.as_marcher(self) -> Marcher {
     has_horses: entry.has_horses else (entry.kind is :riders),
     has_drums: entry.has_drums else (entry.kind is :band),
   }
+}
+
+pub fn ids(entered: [Group]) -> List<GroupId> {
+  // Both the code and its claims call this, so it needs a claim of its own.
+  claim result.size == entered.size and every at, group in entered { result[at] == group.id.value }
+
+  entered.map(group => group.id.value)
 }
 
 pub fn find(edit tx: Tx, id: Id<Groups>) -> Group {

@@ -60,7 +60,7 @@ spec fn MarchingOrder.ids(self) -> [GroupId] { @places().map(place => place.grou
 
 fn draw_up(parade: Parade, by_seniority: [Group], promised: [Promise]) -> MarchingOrder {
   // These repeat the rules for the reply itself, so that nothing is mixed up on the way there.
-  spec entered = by_seniority.map(group => group.id.value)
+  spec entered = groups.ids(by_seniority)
   claim has_each_once(result.ids(), entered)
   claim honors_all(result.ids(), promised)
   claim are_blocks_of(result.blocks, result.ids(), promised)
@@ -88,7 +88,7 @@ fn draw_up(parade: Parade, by_seniority: [Group], promised: [Promise]) -> Marchi
     }
   }
 
-  ids = by_seniority.map(group => group.id.value)
+  ids = groups.ids(by_seniority)
   lined = lineup.line_up(ids, promised) else panic("each promise was judged against the others")
   Layout { groups: places, length_m, warnings } = layout.lay_out(parade, by_seniority, lined.order)
   options = positions.of_each(lined.order, ids, promised)

@@ -49,13 +49,13 @@ pub BandPromised is row_ids.Searchable {
 
 pub fn to_wish(entered: [Group], promised: [Promise], wish: Promise) -> Contradiction? {
   // It only objects to a wish that can't be kept, and names promises that rule it out.
-  claim (result is none) == can_all_be_kept(entered.map(group => group.id.value), promised + [wish])
+  claim (result is none) == can_all_be_kept(groups.ids(entered), promised + [wish])
   claim if result is some(why) {
     cannot_all_be_kept(why.conflicts_with + [wish])
       and every link in why.conflicts_with { promised.has(link) }
   }
 
-  match verdict.judge(entered.map(group => group.id.value), promised, wish) {
+  match verdict.judge(groups.ids(entered), promised, wish) {
     :fits(_) => none
     :conflicts_with(chain) => Contradiction {
       error: explain(entered, wish, chain),

@@ -120,7 +120,7 @@ fn compare(edition: Layout, parade: Parade, entered: [Group], promised: [Promise
       and is_new(warning, edition.warnings)
   }
 
-  (placed, ids) = (edition.sequence(), entered.map(group => group.id.value))
+  (placed, ids) = (edition.sequence(), groups.ids(entered))
   remaining = edition.groups.filter(place => ids.has(place.group_id))
   sequence = remaining.map(place => place.group_id)
   prove remaining == staying and sequence == order
