@@ -1,85 +1,14 @@
-// Runs a season's changes on the server and on plain lists, and compares the two after each one.
-// The lists' answers come from the model that tries every order.
-import json { Json }
+// Draws a season's changes at random, and compares the server with the model after each one.
+// season_calls.tests makes the calls, and season_model.tests says what they should lead to.
+import json
 import keys
-import random
-import server/scenarios { Reply, kill, start }
-import ./model
-import ./promises { Promise, RequestKind }
-import ./scene {
-  accept_under, add_parade, ask, change_entry, decide, drop_out, enter, entered, entry, marshal,
-  publish_order, server_keys, with_server,
-}
-import ./season_model {
-  Edition, Group, Kind, Order, Parade, Request, Standing, is_same_name, spellings,
-}
+import random { Rng }
+import server/scenarios
+import ./scene { add_parade, server_keys, with_server }
+import ./season_calls { Outcome, Season, restart }
+import ./season_model { Group, Kind, is_same_name, spellings }
 
 with scenarios, Keys, keys.KeyChecks = server_keys()
-
-data KeyedAccept { key: Text, request_id: Int, reply: Reply }
-
-// One parade on the server, and the model of it.
-data Season {
-  id: Int,
-  name_rng: random.Rng,
-  parade: Parade = Parade {},
-  keyed_accepts: List<KeyedAccept> = [],
-}
-
-fn Season.expect_on_server(self) {
-  listed = marshal().get("/parades/{@id}/requests").json_at("items")
-  expect json.decode<List<Request>>(listed) == @parade.requests
-  expect json.decode<Order>(marshal().get("/parades/{@id}/order").body)
-    == @parade.order(@parade.by_seniority())
-
-  published = marshal().get("/parades/{@id}/published")
-  if @parade.editions.last() is some(edition) {
-    expect json.decode<Standing>(published.body) == @parade.standing(edition)
-  } else {
-    expect published.text_at("code") == "not_published"
-  }
-}
-
-// ## Changes
-// Each makes one call, and says how it turned out.
-
-type Outcome =
-  | skipped
-  | entered
-  | renamed
-  | misnamed
-  | entry_changed
-  | entry_is_bound
-  | request_moved
-  | promise_moved
-  | request_reopened
-  | band_refused
-  | band_promised
-  | dropped_out
-  | dropped_out_with_promises
-  | asked
-  | asked_twice
-  | accepted
-  | accepted_after_refusal
-  | refused
-  | retried
-  | retried_after_decline
-  | retried_once_gone
-  | declined
-  | already_promised
-  | withdrawn
-  | promise_withdrawn
-  | distances_changed
-  | restarted
-  | published
-  | published_against_seniority
-  | published_with_inherited_rank
-  | unchanged
-
-fn Season.pick_band(self, edit rng: random.Rng, own_id: Int?) -> Int? {
-  bands = @parade.groups.filter(group => group.kind is :band and group.id != own_id)
-  rng.choice(bands)?.id
-}
 
 // Bands are common, so that blocks get long.
 fn pick_kind(edit rng: random.Rng) -> Kind {
@@ -90,39 +19,29 @@ fn pick_override(edit rng: random.Rng) -> Bool? {
   if rng.below(2) == 0 { none } else { rng.below(2) == 0 }
 }
 
+fn pick_band(edit rng: Rng, others: [Group]) -> Int? {
+  bands = others.filter(group => group.kind is :band)
+  rng.choice(bands)?.id
+}
+
 // There are few names, so that they often change hands, and each has several spellings.
-fn Season.pick_name(edit self, own_id: Int?) -> Text {
+fn pick_name(edit rng: Rng, others: [Group]) -> Text {
   loop {
-    name = spellings[@name_rng.below(3)] + "{@name_rng.below(6)}"
-    if @parade.groups.all(group => group.id == own_id or not is_same_name(group.name, name)) {
-      return name
-    }
+    name = spellings[rng.below(spellings.size)] + "{rng.below(6)}"
+    if not others.any(group => is_same_name(group.name, name)) { return name }
   }
 }
 
-fn Season.rename_one(edit self) -> Outcome {
-  at = @name_rng.below(@parade.groups.size)
-  id = @parade.groups[at].id
-  @parade.groups[at].name = @pick_name(id)
-  change_entry(id, json.object().put("name", @parade.groups[at].name).finish())
-  if @parade.editions.last() is some(last) and @parade.misnamed(last.groups).has(id) {
-    :misnamed
-  } else {
-    :renamed
-  }
-}
-
-fn Season.enter(edit self, edit rng: random.Rng) -> Outcome {
+fn enter_at_random(edit season: Season, edit rng: Rng) -> Outcome {
   (kind, length_m, since_year) = (pick_kind(edit rng), 1 + rng.below(20), 1900 + rng.below(3))
-  band_id = @pick_band(edit rng, none)
-  name = @pick_name(none)
-  id = entered(@id, entry(name, kind.name, length_m, since_year).put("band_id", band_id))
-  @parade.groups.push(Group { id, name, kind, length_m, since_year, band_id })
-  :entered
+  band_id = pick_band(edit rng, season.parade.groups)
+  name = pick_name(edit season.name_rng, season.parade.groups)
+  season.enter(name, kind, length_m, since_year, band_id)
 }
 
-fn Season.change_entry(edit self, edit rng: random.Rng, at: Size) -> Outcome {
-  var group = copy @parade.groups[at], patch = json.object()
+// Returns the changed group, and the patch that changes it so.
+fn pick_patch(edit rng: Rng, take group: Group, others: [Group]) -> (Group, Text) {
+  var patch = json.object()
   match rng.below(4) {
     0 => {
       (group.length_m, group.since_year) = (1 + rng.below(20), 1900 + rng.below(3))
@@ -137,195 +56,46 @@ fn Season.change_entry(edit self, edit rng: random.Rng, at: Size) -> Outcome {
       patch = patch.put("kind", group.kind.name)
     }
     else => {
-      group.band_id = @pick_band(edit rng, group.id)
+      group.band_id = pick_band(edit rng, others)
       patch = patch.put("band_id", group.band_id)
     }
   }
 
-  reply = marshal().patch("/groups/{group.id}", patch.finish())
-  is_missed_as_band =
-    group.kind is not :band and @parade.groups.any(other => other.band_id == group.id)
-  outcome: Outcome = if is_missed_as_band { :entry_is_bound } else { @follow_band(group, reply) }
-  is_saved = outcome is not :entry_is_bound | :band_refused
-  expect reply.status() == if is_saved { 200 } else { 409 }
-  if is_saved { @parade.groups[at] = group }
-  outcome
-}
-
-// What a changed entry does to the group's request to march directly behind its band.
-fn Season.follow_band(edit self, group: Group, reply: Reply) -> Outcome {
-  at = @parade.requests.find_where(
-    made => made.group_id == group.id and made.kind is :directly_behind
-  ) else return :entry_changed
-  band_id = group.band_id else return :entry_is_bound
-  if band_id == @parade.requests[at].other_id { return :entry_changed }
-
-  moved = Request { ..@parade.requests[at], other_id: band_id }
-  (wish, others) =
-    (moved.as_promise(), @parade.promised().filter(other => other.request_id != moved.id))
-  if moved.status is :accepted
-      and model.valid_orders(@parade.by_seniority(), others + [wish]).is_empty() {
-    @expect_chain(reply, others, wish)
-    return :band_refused
-  }
-
-  @parade.requests[at] = moved
-  match moved.status {
-    :pending => :request_moved
-    :accepted => :promise_moved
-    :refused | :declined => {
-      @parade.requests[at].status = :pending
-      :request_reopened
-    }
-  }
-}
-
-fn Season.expect_chain(self, reply: Reply, promised: [Promise], wish: Promise) {
-  expect reply.status() == 409
-  chain = json.decode<List<Promise>>(reply.json_at("conflicts_with"))
-  expect chain.all(link => promised.has(link))
-  expect model.valid_orders(@parade.by_seniority(), chain + [wish]).is_empty()
-}
-
-fn Season.drop_out(edit self, at: Size) -> Outcome {
-  (id, promises_before) = (@parade.groups[at].id, @parade.promised().size)
-  reply = marshal().delete("/groups/{id}")
-  if @parade.promised()
-      .any(promise => promise.kind is :directly_behind and promise.other_id == id) {
-    expect reply.status() == 409 and reply.text_at("code") == "band_promised"
-    return :band_promised
-  }
-
-  expect reply.status() == 204
-  _ = @parade.groups.remove(at)
-  @parade.requests.retain(request => request.group_id != id and request.other_id != id)
-  for edit group in @parade.groups {
-    if group.band_id == id { group.band_id = none }
-  }
-
-  if @parade.promised().size < promises_before { :dropped_out_with_promises } else { :dropped_out }
-}
-
-fn Season.ask(edit self, group_id: Int, kind: RequestKind, other_id: Int) -> Outcome {
-  if group_id == other_id { return :skipped }
-  reply = ask(marshal(), group_id, kind.name, other_id)
-  if @parade.requests.any(
-    made => (made.group_id, made.kind, made.other_id) == (group_id, kind, other_id)
-  ) {
-    expect reply.text_at("code") == "already_asked"
-    return :asked_twice
-  }
-
-  @parade.requests.push(Request {
-    id: reply.int_at("id"),
-    group_id,
-    kind,
-    other_id,
-    status: :pending,
-  })
-
-  :asked
-}
-
-fn Season.send_accept(edit self, request_id: Int, has_key: Bool) -> Reply {
-  if not has_key { return decide(request_id, "accept") }
-  key = "{@id}-{@keyed_accepts.size}"
-  reply = accept_under(key, request_id)
-  @keyed_accepts.push(KeyedAccept { key, request_id, reply })
-  reply
-}
-
-fn Season.accept(edit self, at: Size, has_key: Bool) -> Outcome {
-  (wish, promised) = (@parade.requests[at].as_promise(), @parade.promised())
-  reply = @send_accept(wish.request_id, has_key)
-  if not model.valid_orders(@parade.by_seniority(), promised + [wish]).is_empty() {
-    expect reply.status() == 200
-    was = replace(edit @parade.requests[at].status, :accepted)
-    return if was is :refused { :accepted_after_refusal } else { :accepted }
-  }
-
-  @expect_chain(reply, promised, wish)
-  @parade.requests[at].status = :refused
-  :refused
-}
-
-// Whatever has happened since, it gets the first reply and changes nothing.
-fn Season.retry(self, first: KeyedAccept) -> Outcome {
-  reply = accept_under(first.key, first.request_id)
-  expect (reply.status(), reply.body) == (first.reply.status(), first.reply.body)
-  request =
-    @parade.requests.first_where(made => made.id == first.request_id) else return :retried_once_gone
-  if request.status is :declined { :retried_after_decline } else { :retried }
-}
-
-fn Season.decline(edit self, at: Size) -> Outcome {
-  is_promised = @parade.requests[at].status is :accepted
-  expect decide(@parade.requests[at].id, "decline").status() == if is_promised { 409 } else { 200 }
-  if is_promised { return :already_promised }
-  @parade.requests[at].status = :declined
-  :declined
-}
-
-fn Season.withdraw(edit self, at: Size) -> Outcome {
-  request = @parade.requests.remove(at)
-  expect marshal().delete("/requests/{request.id}").status() == 204
-  if request.status is :accepted { :promise_withdrawn } else { :withdrawn }
-}
-
-fn Season.change_distances(edit self, gap_m: Int, drum_distance_m: Int) -> Outcome {
-  (@parade.gap_m, @parade.drum_distance_m) = (gap_m, drum_distance_m)
-  patch = json.object().put("gap_m", gap_m).put("drum_distance_m", drum_distance_m).finish()
-  expect marshal().patch("/parades/{@id}", patch).status() == 200
-  :distances_changed
-}
-
-fn Season.publish(edit self, keep_sequence: Bool) -> Outcome {
-  reply = publish_order(@id, json.object().put("keep_sequence", keep_sequence).finish())
-  next = @parade.next_edition(keep_sequence)
-  if @parade.editions.last() is some(last)
-      and last.groups == next.groups
-      and last.warnings == next.warnings {
-    expect reply.text_at("code") == "unchanged"
-    return :unchanged
-  }
-
-  expect json.decode<Edition>(reply.body) == next and @parade.standing(next).stands
-  is_by_seniority = next == @parade.next_edition(false)
-  has_inherited = keep_sequence
-    and @parade.editions.last() is some(last)
-    and @parade.groups.any(group => @parade.inherited_position(last.groups, group.id) is not none)
-  @parade.editions.push(next)
-  if has_inherited { return :published_with_inherited_rank }
-  if is_by_seniority { :published } else { :published_against_seniority }
+  (group, patch.finish())
 }
 
 // A parade has three to five groups, so that requests often meet.
-fn Season.change_at_random(edit self, edit rng: random.Rng) -> Outcome {
-  if @parade.groups.size < 3 { return @enter(edit rng) }
-  if not @parade.requests.is_empty() and rng.below(2) == 0 {
-    request = rng.below(@parade.requests.size)
+fn change_at_random(edit season: Season, edit rng: Rng) -> Outcome {
+  if season.parade.groups.size < 3 { return enter_at_random(edit season, edit rng) }
+  if not season.parade.requests.is_empty() and rng.below(2) == 0 {
+    request = rng.below(season.parade.requests.size)
     return match rng.below(10) {
-      0 => @decline(request)
-      1 | 2 => @withdraw(request)
-      3 | 4 => @accept(request, has_key: false)
-      else => @accept(request, has_key: true)
+      0 => season.decline(request)
+      1 | 2 => season.withdraw(request)
+      3 | 4 => season.accept(request, has_key: false)
+      else => season.accept(request, has_key: true)
     }
   }
 
-  at = rng.below(@parade.groups.size)
-  group = @parade.groups[at]
+  at = rng.below(season.parade.groups.size)
+  group = season.parade.groups[at]
   match rng.below(24) {
-    0..=7 => @ask(group.id, :ahead_of, @parade.groups[rng.below(@parade.groups.size)].id)
-    8..=12 => @ask(group.id, :directly_behind, group.band_id else return :skipped)
-    13..=17 => @change_entry(edit rng, at)
-    18..=20 => if @parade.groups.size < 5 { @enter(edit rng) } else { :skipped }
-    21 => @drop_out(at)
-    22 => @change_distances(rng.below(6), rng.below(30))
-    else => {
-      kill()
-      start([])
-      :restarted
+    0..=7 =>
+      season.ask(group.id, :ahead_of, season.parade.groups[rng.below(season.parade.groups.size)].id)
+    8..=12 => season.ask(group.id, :directly_behind, group.band_id else return :skipped)
+    13..=17 => {
+      (changed, patch) =
+        pick_patch(edit rng, group, season.parade.groups.filter(other => other != group))
+      season.change_entry(at, changed, patch)
     }
+    18..=20 => if season.parade.groups.size < 5 {
+      enter_at_random(edit season, edit rng)
+    } else {
+      :skipped
+    }
+    21 => season.drop_out(at)
+    22 => season.change_distances(rng.below(6), rng.below(30))
+    else => restart()
   }
 }
 
@@ -336,20 +106,21 @@ fn run_season(seed: u64, changes: Size) -> List<Outcome> {
   var outcomes = List<Outcome>()
   for turn in 0..changes {
     edit season = seasons[turn % 2]
-    outcomes.push(season.change_at_random(edit rng))
-    if turn % 7 == 0 { outcomes.push(season.rename_one()) }
+    outcomes.push(change_at_random(edit season, edit rng))
+    if turn % 7 == 0 {
+      at = season.name_rng.below(season.parade.groups.size)
+      others = season.parade.groups[..at] + season.parade.groups[at + 1..]
+      name = pick_name(edit season.name_rng, others)
+      outcomes.push(season.rename(at, name))
+    }
+
     recent = season.keyed_accepts.last_items(11)
     if not recent.is_empty() { outcomes.push(season.retry(recent[turn % recent.size])) }
     season.expect_on_server()
     if rng.below(10) == 0 { outcomes.push(season.publish(rng.below(2) == 0)) }
   }
 
-  for season in seasons {
-    for edition in season.parade.editions {
-      stored = marshal().get("/parades/{season.id}/editions/{edition.number}")
-      expect json.decode<Edition>(stored.body) == edition
-    }
-  }
+  for season in seasons { season.expect_every_edition() }
 
   outcomes
 }
