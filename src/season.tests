@@ -10,6 +10,27 @@ import ./season_model { Group, Kind, is_same_name, spellings }
 
 with scenarios, Keys, keys.KeyChecks = server_keys()
 
+// Each is drawn in proportion to its weight. Asks and accepts outweigh what undoes them, so that
+// promises pile up.
+table Change       | weight: Size {
+  enter            | 3
+  rename           | 7
+  change_entry     | 5
+  drop_out         | 1
+  ask_ahead        | 8
+  ask_behind       | 5
+  accept           | 5
+  accept_under_key | 12
+  decline          | 3
+  withdraw         | 5
+  change_distances | 1
+  publish          | 5
+  restart          | 1
+}
+
+const weighted_changes: List<Change> =
+  Change.all.flat_map(change => List.filled(change.weight, change))
+
 // Bands are common, so that blocks get long.
 fn pick_kind(edit rng: random.Rng) -> Kind {
   if rng.below(3) == 0 { :band } else { Kind.all[rng.below(4)] }
@@ -35,7 +56,7 @@ fn pick_name(edit rng: Rng, others: [Group]) -> Text {
 fn enter_at_random(edit season: Season, edit rng: Rng) -> Outcome {
   (kind, length_m, since_year) = (pick_kind(edit rng), 1 + rng.below(20), 1900 + rng.below(3))
   band_id = pick_band(edit rng, season.parade.groups)
-  name = pick_name(edit season.name_rng, season.parade.groups)
+  name = pick_name(edit rng, season.parade.groups)
   season.enter(name, kind, length_m, since_year, band_id)
 }
 
@@ -64,60 +85,55 @@ fn pick_patch(edit rng: Rng, take group: Group, others: [Group]) -> (Group, Text
   (group, patch.finish())
 }
 
-// A parade has three to five groups, so that requests often meet.
-fn change_at_random(edit season: Season, edit rng: Rng) -> Outcome {
-  if season.parade.groups.size < 3 { return enter_at_random(edit season, edit rng) }
-  if not season.parade.requests.is_empty() and rng.below(2) == 0 {
-    request = rng.below(season.parade.requests.size)
-    return match rng.below(10) {
-      0 => season.decline(request)
-      1 | 2 => season.withdraw(request)
-      3 | 4 => season.accept(request, has_key: false)
-      else => season.accept(request, has_key: true)
-    }
-  }
+// A parade has three to five groups, so that requests often meet. Returns none if the change that
+// was drawn isn't possible now.
+fn change_at_random(edit season: Season, edit rng: Rng) -> Outcome? {
+  (groups, requests) = (season.parade.groups, season.parade.requests)
+  if groups.size < 3 { return enter_at_random(edit season, edit rng) }
 
-  at = rng.below(season.parade.groups.size)
-  group = season.parade.groups[at]
-  match rng.below(24) {
-    0..=7 =>
-      season.ask(group.id, :ahead_of, season.parade.groups[rng.below(season.parade.groups.size)].id)
-    8..=12 => season.ask(group.id, :directly_behind, group.band_id else return :skipped)
-    13..=17 => {
-      (changed, patch) =
-        pick_patch(edit rng, group, season.parade.groups.filter(other => other != group))
+  at = rng.below(groups.size)
+  (group, others) = (groups[at], groups[..at] + groups[at + 1..])
+  request: Size? = if requests.is_empty() { none } else { rng.below(requests.size) }
+  match weighted_changes[rng.below(weighted_changes.size)] {
+    :enter => if groups.size < 5 { enter_at_random(edit season, edit rng) } else { none }
+    :rename => season.rename(at, pick_name(edit rng, others))
+    :change_entry => {
+      (changed, patch) = pick_patch(edit rng, group, others)
       season.change_entry(at, changed, patch)
     }
-    18..=20 => if season.parade.groups.size < 5 {
-      enter_at_random(edit season, edit rng)
-    } else {
-      :skipped
-    }
-    21 => season.drop_out(at)
-    22 => season.change_distances(rng.below(6), rng.below(30))
-    else => restart()
+    :drop_out => season.drop_out(at)
+    :ask_ahead => season.ask(group.id, :ahead_of, others[rng.below(others.size)].id)
+    :ask_behind => season.ask(group.id, :directly_behind, try group.band_id)
+    :accept => season.accept(try request, has_key: false)
+    :accept_under_key => season.accept(try request, has_key: true)
+    :decline => season.decline(try request)
+    :withdraw => season.withdraw(try request)
+    :change_distances => season.change_distances(rng.below(6), rng.below(30))
+    :publish => season.publish(keep_sequence: rng.below(2) == 0)
+    :restart => restart()
   }
+}
+
+// Older accepts are mostly of requests that have gone, where a retry has no decision to undo.
+const accepts_worth_retrying = 11
+
+fn retry_at_random(season: Season, edit rng: Rng) -> Outcome? {
+  season.retry(try rng.choice(season.keyed_accepts.last_items(accepts_worth_retrying)))
 }
 
 // There are two parades, so that one's groups or requests would be noticed in the other.
 fn run_season(seed: u64, changes: Size) -> List<Outcome> {
   var rng = random.new(seed)
-  var seasons = [seed, ~seed].map(each => Season { id: add_parade(), name_rng: random.new(each) })
-  var outcomes = List<Outcome>()
-  for turn in 0..changes {
-    edit season = seasons[turn % 2]
-    outcomes.push(change_at_random(edit season, edit rng))
-    if turn % 7 == 0 {
-      at = season.name_rng.below(season.parade.groups.size)
-      others = season.parade.groups[..at] + season.parade.groups[at + 1..]
-      name = pick_name(edit season.name_rng, others)
-      outcomes.push(season.rename(at, name))
-    }
+  var seasons = List.filled_by(2, _ => Season { id: add_parade() })
+  var outcomes = List<Outcome>(), made = 0
+  while made < changes {
+    edit season = seasons[made % seasons.size]
+    outcomes.push(change_at_random(edit season, edit rng) else continue)
+    made += 1
 
-    recent = season.keyed_accepts.last_items(11)
-    if not recent.is_empty() { outcomes.push(season.retry(recent[turn % recent.size])) }
+    // A retry mustn't undo any change, so one follows each, and the same comparison covers both.
+    if retry_at_random(season, edit rng) is some(outcome) { outcomes.push(outcome) }
     season.expect_on_server()
-    if rng.below(10) == 0 { outcomes.push(season.publish(rng.below(2) == 0)) }
   }
 
   for season in seasons { season.expect_every_edition() }
@@ -125,15 +141,16 @@ fn run_season(seed: u64, changes: Size) -> List<Outcome> {
   outcomes
 }
 
+// A few outcomes are rare, so if you change what's drawn, you may need another seed to reach them.
 test "the server agrees with the model through a long season, which has every outcome" {
   set_time_limit(120s)
   with_server(() => {
-    outcomes = run_season(11, 1500)
+    outcomes = run_season(12, 1_700)
     expect Outcome.all.filter(outcome => not outcomes.has(outcome)) == []
   })
 }
 
 test "the server agrees with the model through any short season" (seed: u64) {
   set_time_limit(120s)
-  with_server(() => _ = run_season(seed, 60))
+  with_server(() => _ = run_season(seed, 70))
 }

@@ -1,7 +1,6 @@
 // The calls of a season. Each is made on the server and on the model, expects the reply that the
 // model predicts, and says how it turned out.
 import json
-import random
 import server/scenarios { Reply, kill, start }
 import ./model
 import ./promises { Promise, RequestKind }
@@ -13,15 +12,9 @@ import ./season_model { Edition, Group, Kind, Order, Parade, Request, Standing }
 pub data KeyedAccept { key: Text, request_id: Int, reply: Reply }
 
 // One parade on the server, and the model of it.
-pub data Season {
-  id: Int,
-  name_rng: random.Rng,
-  parade: Parade = Parade {},
-  keyed_accepts: List<KeyedAccept> = [],
-}
+pub data Season { id: Int, parade: Parade = Parade {}, keyed_accepts: List<KeyedAccept> = [] }
 
 pub type Outcome =
-  | skipped
   | entered
   | renamed
   | misnamed
@@ -145,7 +138,6 @@ pub fn Season.drop_out(edit self, at: Size) -> Outcome {
 // ## Requests
 
 pub fn Season.ask(edit self, group_id: Int, kind: RequestKind, other_id: Int) -> Outcome {
-  if group_id == other_id { return :skipped }
   reply = ask(marshal(), group_id, kind.name, other_id)
   if @parade.requests.any(
     made => (made.group_id, made.kind, made.other_id) == (group_id, kind, other_id)
