@@ -6,20 +6,17 @@ service gives one marching order that keeps every promise, with each group's ass
 possible positions, and warnings where horses stand near drums. A request that contradicts the
 accepted ones is refused, with the chain that it conflicts with.
 
-Seniority makes the free choices. The most senior group stands as far forward as the promises allow,
-then the second most senior, and so on. So a young group that's promised a place ahead of an old one
-moves up to it. A marshal can publish the order as an edition that never changes, and the service
-says whether that still stands. NOTES.md has the finer rules.
-
 ## Running it
-Postgres 14 or later has to be installed. This builds the server, and runs it at 127.0.0.1:8080 on
-a development database:
+You need Stet and Postgres 14 or later. These commands build the server, start it in the background
+at 127.0.0.1:8080 on a development database, and wait until it answers:
 
     export MARSHAL_TOKEN=$(openssl rand -hex 16)
-    stet build && sh kit/bin/with-database tmp/main
+    stet build
+    sh kit/bin/with-database tmp/main 2> server.log &
+    until curl -s -o /dev/null 127.0.0.1:8080/healthz; do sleep 1; done
 
-To use another database, set DATABASE_URL. HOST and PORT say where it listens, and HOSTS lists the
-names that it answers to. Then, in a shell with the same MARSHAL_TOKEN:
+To use another database, set DATABASE_URL. HOST and PORT say where the server listens, and HOSTS lists
+the names that it answers to. On a new database, this enters three groups and decides their requests:
 
     call() { path=$1; shift; curl -s -w '\n' -H "Authorization: Bearer $MARSHAL_TOKEN" "127.0.0.1:8080$path" "$@"; }
     call /parades --json '{"name": "Veedelszoch", "gap_m": 5}'
@@ -50,35 +47,47 @@ The order is:
      "length_m": 57,
      "warnings": [{"horses_id": 3, "drums_id": 1, "distance_m": 22}]}
 
+Stop the server with `kill $!`.
+
+## The order
+Seniority makes the free choices. The most senior group stands as far forward as the promises allow,
+then the second most senior, and so on. So a young group that's promised a place ahead of an old one
+moves up, no further than it must. NOTES.md has the finer rules, of this and of the sections below.
+
 Finding every possible position is NP-hard, so that search has a limit, which a very tangled parade
 of hundreds of groups can reach. A group may then also have `undecided_positions`: those that were
 neither found to be possible nor ruled out. A position that's in neither list is impossible. The
 field is left out when all of the group's positions are settled, and the order never depends on it.
 
-## Changing a band
-A marshal gives a group another band in one call, which may change other fields too:
+## Routes
+Each route takes a bearer token, apart from `GET /healthz`. A member is any leader or marshal.
 
-    call /parades/1/groups --json '{"name": "Fanfaren", "kind": "band", "length_m": 16, "since_year": 2000}'
-    call /groups/2 -X PATCH --json '{"band_id": 4}'
+| Route | Who | Body, or what it does |
+|-|-|-|
+| `POST /accounts`, `GET /accounts` | marshal | `name`, and a `role` of `leader` or `marshal` |
+| `POST /accounts/:id/token` | marshal | Issues the account's token, and ends its last one. Another marshal's needs MARSHAL_TOKEN |
+| `POST /parades`, `PATCH /parades/:id` | marshal | `name`, `gap_m`, and optionally `drum_distance_m` |
+| `POST /parades/:id/groups`, `PATCH /groups/:id` | marshal | `name`, `length_m`, `since_year`, a `kind` of `band`, `dancers`, `riders` or `float`, and optionally `leader_id`, `band_id`, `has_horses` and `has_drums` |
+| `DELETE /groups/:id` | marshal | The group drops out, unless another is promised the place directly behind it |
+| `POST /groups/:id/requests` | its leader, or a marshal | `other_id`, and a `kind` of `ahead_of` or `directly_behind` |
+| `DELETE /requests/:id` | its leader, or a marshal | Withdraws it, even once it's accepted |
+| `POST /requests/:id/accept` | marshal | Accepts it, or refuses it with 409 and saves why |
+| `POST /requests/:id/decline` | marshal | Says no to one that isn't accepted |
+| `GET /parades/:id/order` | member | The marching order as it stands now |
+| `POST /parades/:id/editions` | marshal | Publishes the order. `{}`, or `keep_sequence` |
+| `GET /parades/:id/editions`, `/parades/:id/editions/:number` | member | A list of their numbers and times, oldest first, or one whole edition |
+| `GET /parades/:id/published` | member | The latest edition, and whether it still stands |
+| `GET /parades`, `/parades/:id/groups`, `/parades/:id/requests` | member | Lists. Requests can be filtered by `status` and `group_id` |
+| `GET /parades/:id`, `/groups/:id`, `/requests/:id` | member | One of them. A refused request has its `refusal` |
 
-If the group has a `directly_behind` request, that keeps its `id` and now names the new band. A pending
-or accepted one keeps its status. A refused or declined one becomes pending, without a `refusal`.
-No other request changes, and nor does an edition, so look at `published` afterwards. Giving the same
-band again does nothing to the request, and a `band_id` of null gets 409 until it's withdrawn.
+A list has up to `limit` `items`, at most 100. If it has a `next`, pass that as `after` to get more.
+A page of requests may end early if its refusals have very long chains.
 
-An accepted request may be impossible to keep behind the new band, as when another group is promised
-that place. The call then gets 409 `contradiction` with the chain, as an accept would, and neither the
-entry nor the request changes. Withdraw a request in the chain, or the group's own, and try again.
-That also goes for two groups that want to swap bands.
-
-A band can't drop out while another group has an accepted request to march directly behind it.
-Deleting it gets 409 `band_promised`, which names that group, and changes nothing. Change that group's
-band or withdraw its request first.
+`GET /healthz` says only that the server is running, and still answers 200 while the database is down.
 
 ## Editions
-The order changes with every entry, so publish it before handing out assembly points:
-
-    call /parades/1/editions --json '{}'
+The order changes with every entry, so a marshal publishes it before handing out assembly points.
+That makes an edition, which never changes.
 
 An edition has its `number` in the parade, `published_at` in UTC, and the order's `groups`,
 `length_m` and `warnings`, without possible positions. Its `changes` say who must be told: each group
@@ -108,34 +117,34 @@ as for `name_taken`, whatever their case and the spaces around them.
 | `new_warnings` | The warnings that the remaining groups would get closed up, if the edition didn't give them, or gave a greater distance |
 | `stands` | Whether all of those but `dropped_out` are empty |
 
-## Routes
-Each takes a bearer token, apart from `GET /healthz`. A member is any leader or marshal.
+## Changing a band
+A marshal gives a group another band by sending its `band_id` to `PATCH /groups/:id`, in a call that
+may change other fields too.
 
-| Route | Who | Body, or what it does |
-|-|-|-|
-| `POST /accounts`, `GET /accounts` | marshal | `name`, and a `role` of `leader` or `marshal` |
-| `POST /accounts/:id/token` | marshal | Issues the account's token, and ends its last one. Another marshal's needs MARSHAL_TOKEN |
-| `POST /parades`, `PATCH /parades/:id` | marshal | `name`, `gap_m`, and optionally `drum_distance_m` |
-| `POST /parades/:id/groups`, `PATCH /groups/:id` | marshal | `name`, `length_m`, `since_year`, a `kind` of `band`, `dancers`, `riders` or `float`, and optionally `leader_id`, `band_id`, `has_horses` and `has_drums` |
-| `DELETE /groups/:id` | marshal | The group drops out, unless another is promised the place directly behind it |
-| `POST /groups/:id/requests` | its leader, or a marshal | `other_id`, and a `kind` of `ahead_of` or `directly_behind` |
-| `DELETE /requests/:id` | its leader, or a marshal | Withdraws it, even once it's accepted |
-| `POST /requests/:id/accept` | marshal | Accepts it, or refuses it with 409 and saves why |
-| `POST /requests/:id/decline` | marshal | Says no to one that isn't accepted |
-| `GET /parades/:id/order` | member | The marching order as it stands now |
-| `POST /parades/:id/editions` | marshal | Publishes the order. `{}`, or `keep_sequence` |
-| `GET /parades/:id/editions`, `/parades/:id/editions/:number` | member | A list of their numbers and times, oldest first, or one whole edition |
-| `GET /parades/:id/published` | member | The latest edition, and whether it still stands |
-| `GET /parades`, `/parades/:id/groups`, `/parades/:id/requests` | member | Lists. Requests can be filtered by `status` and `group_id` |
-| `GET /parades/:id`, `/groups/:id`, `/requests/:id` | member | One of them. A refused request has its `refusal` |
+If the group has a `directly_behind` request, that keeps its `id` and now names the new band. A pending
+or accepted one keeps its status. A refused or declined one becomes pending, without a `refusal`.
+No other request changes, and nor does an edition, so look at `published` afterwards. Giving the same
+band again does nothing to the request, and a `band_id` of null gets 409 until it's withdrawn.
 
-A list has up to `limit` `items`, at most 100. If it has a `next`, pass that as `after` to get more.
-A page of requests may end early if its refusals have very long chains.
-A request that creates a parade, a group, a request, an edition or an account can safely be retried
-with the same `Idempotency-Key` header, for a day. So can an accept: the retry gets the first reply,
-whether 200 or 409 `contradiction`, and changes nothing. Another call under that key gets 409
-`key_reused`. Without a key, or under a new one, the request is judged again.
+An accepted request may be impossible to keep behind the new band, as when another group is promised
+that place. The call then gets 409 `contradiction` with the chain, as an accept would, and neither the
+entry nor the request changes. Withdraw a request in the chain, or the group's own, and try again.
+That also goes for two groups that want to swap bands.
 
+A band can't drop out while another group has an accepted request to march directly behind it.
+Deleting it gets 409 `band_promised`, which names that group, and changes nothing. Change that group's
+band or withdraw its request first.
+
+## Retries
+A call that creates a parade, a group, a request, an edition or an account can safely be retried with
+the same `Idempotency-Key` header, for a day. So can an accept: the retry gets the first reply, whether
+200 or 409 `contradiction`, and changes nothing. Another call under that key gets 409 `key_reused`.
+
+An accept is judged again if it has no key or a new one, if the day is over, or if the first try was
+never saved. A change of band or a drop-out that's refused doesn't use up its key. Its retry is judged
+again too, so a late one can go through once the promise in its way has gone.
+
+## Tokens and lock-outs
 A marshal may issue their own token and any leader's. Only MARSHAL_TOKEN itself may issue another
 marshal's, and any other token gets 403 for that.
 
@@ -148,103 +157,52 @@ from before the service recorded their issuers (the migration `add_token_issuer`
 know any of those, issue new ones for those accounts. If they know MARSHAL_TOKEN, change that too.
 An older build records no issuers, so stop its copies when you upgrade.
 
-`GET /healthz` says only that the server is running. It says nothing of the database, and still
-answers 200 while that is down.
-
 ## What's proved, and what's only tested
-The proofs start from the rows that a call has read. That the SQL reads and saves the right rows, and
-that the answer is written correctly as JSON, are only tested. No proof rules out that a call fails,
-with a 500 or another error.
+`stet prove` checks the proofs, and `stet test --scripts` runs the tests. To run one of the scripts in
+test/ alone, add its name, as in `--only largest_editions`.
 
-**Proved of the order's reply** (`draw_up` in src/marching_order.stet):
-- It has every group exactly once, and honors every accepted request.
-- Its blocks are that order, cut wherever no request ties a group to the one directly ahead.
-- No order that keeps every promise puts a group further forward without putting a more senior group
-  further back. Only one order is like that, whatever the sequence of the requests. Sorting the
-  groups by their years, and within a year by their entry, is only tested.
-- Two groups that no accepted request names march by seniority, and the most senior group has the
-  first of its possible positions.
-- Each assembly point is the lengths of the groups ahead plus a gap for each, so no two groups stand
-  closer than the gap. The parade is as long as its groups and the gaps between them.
-- There's a warning, with its distance, wherever one group's horses are too near another's drums,
-  going by their entries, and nowhere else.
-- For each of a group's possible positions, some order has it there and keeps every promise. Its own
-  position is among them. That none is missing is only tested.
+### Proved
+The proofs start from the rows that a call has read, with the groups sorted by seniority. They take it
+that no two groups share an id, or a name in one edition. None of them rules out that a call fails.
 
-**Proved of the decisions** (src/main.stet, src/lineup.stet and src/proofs/agreement.stet):
-- Lining up never says that there's no order when there is one.
-- On every route, a request is only saved as accepted if some order keeps it along with its parade's
-  accepted ones. It's only saved as refused if none does, and then with a chain of accepted requests
-  that rules it out. An accepted request is never declined.
-- Unless it fails, judging a request leaves it accepted with the answer yes, or refused with the
-  answer no. A yes is sent as 200, and a no as 409. That the same answer reaches the reply, also on a
-  retry, and the reply's body, are only tested.
-- Requests that can all be kept still can after a withdrawal, a drop-out or a new group.
+- **The order** has every group exactly once and honors every accepted request. Of all such orders,
+  it's the one that seniority prefers, whatever the sequence of the requests. Its blocks, assembly
+  points, length and warnings are exact.
+- **A request** is only saved as accepted, or moved to another band while it's accepted, if some order
+  keeps it along with the other promises. It's only refused as a contradiction if none does. An
+  accepted request is never declined, and a change of band neither makes a promise nor takes one back.
+- **Promises** that can all be kept still can after a withdrawal, a drop-out or a new group.
+- **An edition** is only saved if it has every group exactly once, honors every accepted request, and
+  has exact assembly points, length and warnings.
+- **An edition is never said to stand** if following it would leave a group out, break a promise, put
+  two groups closer than the gap, bring horses near drums without a warning, or give a remaining
+  group's name to another. If it's said not to stand, a reason is listed, and each listed one is true.
+- **Ranking by a kept sequence and comparing two editions** both follow the rules under Editions.
 
-**Proved of a change of band** (src/main.stet and src/band_change.stet):
-- On every route, an accepted request only moves to another band if some order keeps it there along
-  with the parade's other accepted ones.
-- A request that moves keeps its id, its group and its kind. It stays accepted if it was, and is
-  otherwise pending. It has no refusal.
-- A move is only called a contradiction if the request is accepted, and then with a chain of other
-  accepted requests that rules it out.
+### Checked on every call
+If one of these checks fails, the call gets an error and saves nothing.
 
-Those rules are about the request that moves. That it moves exactly when the entry gets another band,
-that no other request changes, and what the reply says, are only tested.
+- Each possible position is one that the group could have with every promise kept, and its own is among
+  them. A refusal's chain has only accepted requests, and they rule the request out. Both come from
+  searches that aren't proved, so proved code checks each answer.
+- The database itself refuses accepted requests that contradict each other, a `directly_behind` request
+  that names any but the group's own band, moving an `ahead_of` request, and deleting a promised band.
+  It also refuses to change or delete an edition, or to skip or repeat a number.
 
-**Proved of editions** (src/main.stet, src/editions.stet, src/moves.stet, src/names.stet and
-src/standing.stet), given that no two groups share an id, or a name in one edition:
-- On every route, an edition is only saved if it has every group exactly once, honors every accepted
-  request, and has exact assembly points, length and warnings.
-- An edition is never said to stand if it lacks an entered group, or its remaining groups break a
-  promise, or any two of them are closer than the gap at their published points. Nor if horses are
-  near drums, at those points or once the holes have closed, and the edition has no warning for that
-  pair at that distance or less. Nor if it gives a remaining group's name to another group.
-- It's only said not to stand if a reason is listed, and each listed reason is true. That the lists
-  are complete and sorted, and what's in `dropped_out`, are only tested.
-- An order that's drawn up from a kept sequence follows it just as it would seniority. A newcomer
-  that has a dropped-out group's name takes its rank, and the others are ranked after it.
-- Comparing two editions names exactly the groups that are new, gone, moved or misnamed, each once and
-  by ascending id.
+### Only tested
+Several of these are compared with a model that tries every order of a few groups, through random
+seasons of changes on the running server. Tests are all that show:
 
-How publishing uses those last two is only tested: that it keeps the latest edition's sequence when
-asked and otherwise follows seniority, and that its `changes` lead from that edition to the new one.
-
-**Checked on every call.** If one of these failed, the call would get a 500 and save nothing:
-- The possible positions, and the chain that refuses an accept or a change of band, come from searches
-  that aren't proved. What's said of them above holds because proved code checks each answer.
-- The database refuses a commit that accepts a request, or moves an accepted one, so that it
-  contradicts the others, even from another program. That rule is SQL (src/database.stet), and its
-  accepts are tested against the model below. It also refuses to move an `ahead_of` request.
-- The database refuses a commit that leaves a `directly_behind` request naming any but the group's own
-  band, so neither can change without the other. This gives 409 rather than 500.
-- The database refuses a commit that deletes a band along with a remaining group's promise to march
-  directly behind it.
-- The database refuses to update or delete an edition, or to skip or repeat a number.
-
-**Only tested:**
-- Against a model that tries every order of six groups: that a chain is always found and has no
-  needless link, and that no possible position is missing. Positions are also tested on parades of
-  nine blocks.
-- The running server against that model, through random seasons of decisions, withdrawals,
-  drop-outs, changed entries and bands, editions and restarts. The requests, the order and whether the
-  edition stands are compared after each change, and every edition is read again at the end.
-- When publishing is refused, that marshals who publish at once make one edition, even on two copies,
-  and that a retry under its key gets the same edition, even after a crash or at the largest size.
-- On the running server: who may do what, the words of a refusal, an accept that races a withdrawal,
-  a drop-out or a decline, and that requests accepted at the same time can't contradict each other,
-  even with crashes or two copies.
-- That a retried accept gets its first reply and changes nothing, throughout the random seasons, after
-  a crash, and with the longest chain.
-- That just a promised band's drop-out gets `band_promised`, even if it races the accept.
-- A change of band that races an accept, another such change, a new request or publishing, and one
-  that meets a crash or is repeated under its key.
-- That a new token ends the last one on every route, even for a call that's still being sent.
-  That a lock-out ends just the tokens that the marshal issued, even one that races it.
-- That `GET /healthz` answers without the database.
-- Parades of 500 groups, with up to 125,000 promises, get their answers within the server's limits.
-  Timed by hand, most take under a second, and the slowest puzzle of positions about three.
-  One's order is compared with a second model's, and two puzzles must keep their count of positions.
-  The lists have every request once, even if the refusals name every group.
-  Publishing with every promise and warning takes under a second too. That edition is about 14 MB,
-  and `published` is twice that if each of its warnings is new.
+- That the SQL reads, sorts and saves the right rows, that the database's own rules are right, and that
+  an answer reaches the caller with the right status, JSON and words.
+- That no possible position is missing, and that a chain is always found and has no needless link.
+- That a request moves exactly when its group gets another band, that no other request changes then,
+  and that only a promised band's drop-out gets `band_promised`.
+- That publishing is refused when it should be, keeps the latest sequence just when it's asked to, and
+  lists the `changes` from the latest edition.
+- That the lists in `published` are complete and sorted, and that `dropped_out` is right.
+- Who may do what, and all that this page says of retries, tokens, lock-outs, pages and `/healthz`.
+- That the rules hold when calls race, when the server crashes, and when two copies share a database.
+- That parades of 500 groups, with up to 125,000 promises, get their answers within the server's limits.
+  Timed by hand, most calls take under a second, and the slowest puzzle of positions about three. The
+  largest edition is about 14 MB, and `published` can be twice that.
