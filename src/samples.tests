@@ -1,6 +1,12 @@
 // Two sample parades, of five groups and of six. A group has the same id and entry in both.
 import json
-import ./scene { add_parade, drop_out, entered, entry, publish_order, with_server }
+import sql { Sql }
+import unicode
+import server/db { Schema }
+import server/test_db
+import ./database
+import ./main
+import ./scene { entered, entry, publish_order }
 
 pub const funken = 1
 pub const reiter = 2
@@ -29,18 +35,23 @@ pub fn entry_of(id: Int, other_year: Int? = none) -> json.Writer {
   entry(name, kind, length_m, other_year else since_year)
 }
 
-// The server numbers the groups, so all are entered, and those that aren't wanted drop out.
-fn with_parade_of(wanted: [Int], scene: fn()) {
-  with_server(() => {
-    parade = add_parade()
-    for id in 1..=entries.size {
-      band_id = if [jecken, paenz].has(id) { some(kapelle) } else { none }
-      expect entered(parade, entry_of(id).put("band_id", band_id)) == id
-      if not wanted.has(id) { drop_out(id) }
-    }
+// The rows are there before the server starts, so that a parade can skip the ids that it lacks.
+fn with_parade_of(ids: [Int], scene: fn()) {
+  var inserts: List<Sql> = [
+    "insert into parade (name, gap_m, drum_distance_m) values ('Zoch', 5, 30)",
+    "select setval('parade_group_id_seq', {entries.size})",
+  ]
 
-    scene()
-  })
+  for id in ids {
+    (name, kind, length_m, since_year) = entries[id - 1]
+    band_id = if [jecken, paenz].has(id) { some(kapelle) } else { none }
+    inserts.push("""
+      insert into parade_group (id, parade_id, name, name_key, kind, length_m, since_year, band_id)
+      values ({id}, 1, {name}, {unicode.name_key(name)}, {kind}, {length_m}, {since_year}, {band_id})
+      """)
+  }
+
+  test_db.run(main.main, database.Migrations.steps, inserts: inserts, scene)
 }
 
 pub fn with_five_groups(scene: fn()) { with_parade_of(five_groups, scene) }
