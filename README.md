@@ -169,8 +169,8 @@ that no two groups share an id, or a name in one edition. None of them rules out
   it's the one that seniority prefers, whatever the sequence of the requests. Its blocks, assembly
   points, length and warnings are exact.
 - **A request** is only saved as accepted, or moved to another band while it's accepted, if some order
-  keeps it along with the other promises. It's only refused as a contradiction if none does. An
-  accepted request is never declined, and a change of band neither makes a promise nor takes one back.
+  keeps it along with the other promises. It's only refused as a contradiction if none does. A
+  promise is never declined, and a request that moves is accepted afterwards just if it was before.
 - **Promises** that can all be kept still can after a withdrawal, a drop-out or a new group.
 - **An edition** is only saved if it has every group exactly once, honors every accepted request, and
   has exact assembly points, length and warnings.
